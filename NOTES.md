@@ -1,0 +1,16 @@
+# Notes
+
+## Open questions
+- **Should a lineup be rated on defense too?** The spec says points per possession, so a rating is points scored per possession of the lineup's own.
+- **Who gets a possession that spans a substitution?** The lineup that's credited with its last play. Points stay with the lineup that earned them, so a lineup can have points from a possession that it isn't charged with.
+- **Should the old ratings leave out stretches without five a side?** They're shown as the old module gives them, so that analysts see the numbers they know, and those plays are listed among the changes. Its groups that aren't five known players are shown as unassigned.
+- **What if the plays don't add up to the final score?** The log is refused, since a missing basket means a missing possession too. The difference isn't hidden in the unassigned points.
+- **Is running out the clock a possession?** Only if the log shows the team with the ball, as a rebound with time left does. An inbound pass has no row, so it isn't counted.
+
+## Rules that must always hold
+1. The points credited to a team's lineups, plus its unassigned points, equal its final score.
+2. A free throw counts for the five who were on court at the foul, whoever has come on since.
+3. An offensive rebound continues the same possession.
+4. A stretch without exactly five known players per side is reported, and nothing in it counts toward a new rating.
+5. The plays that are listed explain the whole difference between a lineup's old and new numbers.
+6. The old ratings are the ones that the old module gives.
