@@ -1,0 +1,67 @@
+#!/usr/bin/env python3
+"""Tests the older Python module by itself."""
+
+import sys
+import unittest
+from pathlib import Path
+
+sys.dont_write_bytecode = True
+sys.path.insert(0, str(Path(__file__).resolve().parent.parent / "legacy"))
+import box_score
+
+HEADER = "game,period,clock,team,event,player,detail"
+FINALS = ["g,,,A,final,,0", "g,,,B,final,,0"]
+
+
+def read(*rows):
+    return box_score.read_games("\n".join([HEADER, *rows]).encode())
+
+
+class Reader(unittest.TestCase):
+    def test_reads_details(self):
+        [game] = read("g,1,12:00,A,lineup,,a; b;?", "", "g,2,0:03.5,B,ft_miss,v,1/2 flagrant", *FINALS)
+        lineup, throw = game.events
+        self.assertEqual(lineup.players, ("a", "b", "?"))
+        self.assertEqual((throw.line, throw.period, throw.tenths_left), (4, 2, 35))
+        self.assertEqual((throw.attempt, throw.attempts, throw.foul), (1, 2, "flagrant"))
+        self.assertEqual(game.finals, {"A": 0, "B": 0})
+
+    def test_reads_a_spreadsheet_export(self):
+        data = "\r\n".join(["\ufeff" + HEADER, 'g,1,1:00,A,miss,"Roy, Jr.",2', *FINALS, ",,,,,,"])
+        self.assertEqual(box_score.read_games(data.encode())[0].events[0].player, "Roy, Jr.")
+
+    def test_names_the_line_of_a_mistake(self):
+        for rows, message in [
+            (["g,1,1:00,A,made,a"], "7 columns"),
+            ([",1,1:00,A,made,a,2"], "game has no name"),
+            (["g,1,1:00,,made,a,2"], "team has no name"),
+            (["g,0,1:00,A,made,a,2"], "from 1"),
+            (["g,1,1:60,A,made,a,2"], "clock"),
+            (["g,1,1:00,A,made,a,4"], "2 or 3"),
+            (["g,1,1:00,A,dunk,a,2"], "no event"),
+            (["g,1,1:00,A,sub,a,"], "a sub needs"),
+            (["g,1,1:00,A,sub,a;b,c;d"], "a sub needs"),
+            (["g,1,1:00,A,ft_made,a,3/2"], "free throw"),
+            (["g,1,1:00,A,foul,a,rude"], "a foul must"),
+            (['g,1,1:00,A,foul,"a'], "invalid CSV"),
+            (["g,,,A,final,,-1"], "whole number"),
+            (["g,,,A,final,," + "9" * 5000], "whole number"),
+            (["g,1,1:00,A,foul,a,", "g,1,1:01,A,foul,a,"], "earlier"),
+            (["g,2,1:00,A,foul,a,", "g,1,0:30,A,foul,a,"], "earlier"),
+            (FINALS[:1], "needs a final"),
+            ([*FINALS, FINALS[0]], "already"),
+            ([*FINALS, "g,,,C,final,,0"], "third team"),
+            ([*FINALS, "g,1,1:00,A,foul,a,"], "after the final"),
+            ([*FINALS, "h,,,A,final,,0", FINALS[0]], "together"),
+        ]:
+            with self.subTest(message):
+                with self.assertRaisesRegex(box_score.LogError, f"^line {len(rows) + 1}: .*{message}"):
+                    read(*rows)
+
+    def test_refuses_what_is_not_a_log(self):
+        for data, message in [(b"", "line 1: expected the header"), (b"a\n\xff", "line 2: .*UTF-8")]:
+            with self.assertRaisesRegex(box_score.LogError, message):
+                box_score.read_games(data)
+
+
+unittest.main()
