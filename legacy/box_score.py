@@ -1,13 +1,19 @@
-"""The analysts' older module, which reads game logs and rates lineups by a box score formula."""
+"""The analysts' older module, which reads game logs and rates lineups by a box score formula.
+
+To run it by itself: python3 legacy/box_score.py LOG
+"""
 
 import csv
 import io
 import re
+import sys
 from dataclasses import dataclass, field
+from decimal import Decimal
 
 COLUMNS = ["game", "period", "clock", "team", "event", "player", "detail"]
 FOUL_KINDS = ("personal", "technical", "flagrant")
 UNKNOWN = "?"
+FREE_THROW_WEIGHT = Decimal("0.44")
 
 
 class LogError(ValueError):
@@ -158,3 +164,71 @@ def _foul_kind(line, text):
     if text and text not in FOUL_KINDS:
         raise LogError(line, "a foul must be personal, technical or flagrant")
     return text or "personal"
+
+
+def estimate(game):
+    """Yields (event, players, points, possessions) for each of a game's events.
+
+    The players are whoever the event's team has on court, however many that is. The possessions are
+    the event's term in the box score formula:
+
+        field goal attempts - offensive rebounds + turnovers + 0.44 * free throw attempts
+
+    As in a box score, a rebound counts only if it's a player's.
+    """
+    on_court = {team: () for team in game.teams}
+    missed_by = None
+    for event in game.events:
+        possessions = 0
+        if event.kind == "lineup":
+            on_court[event.team] = tuple(sorted(event.players))
+        elif event.kind == "sub":
+            on_court[event.team] = _substituted(on_court[event.team], event)
+        elif event.kind == "rebound":
+            if event.player and event.team == missed_by:
+                possessions = -1
+            missed_by = None
+        elif event.kind != "foul":
+            possessions = FREE_THROW_WEIGHT if event.kind in ("ft_made", "ft_miss") else 1
+            missed_by = event.team if event.kind in ("miss", "ft_miss") else None
+
+        points = event.value if event.kind in ("made", "ft_made") else 0
+        yield event, on_court[event.team], points, possessions
+
+
+def _substituted(players, sub):
+    staying = list(players)
+    if sub.leaving in staying:
+        staying.remove(sub.leaving)
+    elif UNKNOWN in staying:
+        staying.remove(UNKNOWN)
+    return tuple(sorted([*staying, sub.player]))
+
+
+def lineup_totals(games):
+    """Returns {(team, players): (points, estimated possessions)} over all the games."""
+    totals = {}
+    for game in games:
+        for event, players, points, possessions in estimate(game):
+            if points or possessions:
+                had_points, had_possessions = totals.get((event.team, players), (0, Decimal(0)))
+                totals[event.team, players] = (had_points + points, had_possessions + possessions)
+    return totals
+
+
+def main(arguments):
+    if len(arguments) != 1:
+        sys.exit("usage: box_score.py LOG")
+    try:
+        with open(arguments[0], "rb") as file:
+            games = read_games(file.read())
+    except (OSError, LogError) as error:
+        sys.exit(f"box_score: {error}")
+
+    for (team, players), (points, possessions) in sorted(lineup_totals(games).items()):
+        rating = f"{points / possessions:.3f}" if possessions > 0 else "-"
+        print(team, "; ".join(players), points, f"{possessions:.2f}", rating, sep="\t")
+
+
+if __name__ == "__main__":
+    main(sys.argv[1:])

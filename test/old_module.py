@@ -3,6 +3,7 @@
 
 import sys
 import unittest
+from decimal import Decimal
 from pathlib import Path
 
 sys.dont_write_bytecode = True
@@ -62,6 +63,24 @@ class Reader(unittest.TestCase):
         for data, message in [(b"", "line 1: expected the header"), (b"a\n\xff", "line 2: .*UTF-8")]:
             with self.assertRaisesRegex(box_score.LogError, message):
                 box_score.read_games(data)
+
+
+class Estimate(unittest.TestCase):
+    def totals(self, *plays):
+        games = read(*(f"g,1,1:00,{play}" for play in ["A,lineup,,b;a", *plays]), *FINALS)
+        return {"".join(players): total for (_, players), total in box_score.lineup_totals(games).items()}
+
+    def test_follows_the_formula(self):
+        totals = self.totals("A,miss,a,2", "A,rebound,b,", "A,made,b,3", "A,ft_made,b,1/1", "A,turnover,,")
+        self.assertEqual(totals, {"ab": (4, Decimal("2.44"))})
+
+    def test_subtracts_only_offensive_rebounds_by_players(self):
+        totals = self.totals("A,miss,a,2", "A,rebound,,", "A,miss,a,2", "B,rebound,v,")
+        self.assertEqual(totals, {"ab": (0, 2)})
+
+    def test_credits_whoever_is_on_court(self):
+        totals = self.totals("B,foul,v,", "A,ft_made,a,1/2", "A,sub,c,b", "A,ft_made,a,2/2")
+        self.assertEqual(totals, {"ab": (1, Decimal("0.44")), "ac": (1, Decimal("0.44"))})
 
 
 unittest.main()
