@@ -1,0 +1,1 @@
+# files: legacy/box_score.py
