@@ -14,3 +14,8 @@
 4. A stretch without exactly five known players per side is reported, and nothing in it counts toward a new rating.
 5. The plays that are listed explain the whole difference between a lineup's old and new numbers.
 6. The old ratings are the ones that the old module gives.
+
+## Other rules
+- Players stay on court from one period to the next, unless a `lineup` or `sub` row says otherwise.
+- A player who leaves without having been named is taken to be the `?` on court. If there's none, or the player who comes on is already there, the side is unknown until its next `lineup` row. Earlier plays aren't filled in afterward.
+- Names are compared exactly, apart from the spaces around them.
