@@ -19,3 +19,4 @@
 - Players stay on court from one period to the next, unless a `lineup` or `sub` row says otherwise.
 - A player who leaves without having been named is taken to be the `?` on court. If there's none, or the player who comes on is already there, the side is unknown until its next `lineup` row. Earlier plays aren't filled in afterward.
 - Names are compared exactly, apart from the spaces around them.
+- If a stoppage has several fouls of one kind, a trip to the line takes the latest unused personal foul, or the earliest unused technical or flagrant one. A trip with none left shares the foul of the trip before it.

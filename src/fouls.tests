@@ -1,0 +1,49 @@
+import ./helpers { plays_of }
+
+// For each free throw in one stoppage, returns which of these rows is its foul.
+fn fouls_in(stoppage: [Str]) -> List<Int?> {
+  rows = stoppage.map(row => "1,5:00,{row}")
+  plays = plays_of(rows.map(row => row[..]))
+  var found = List<Int?>()
+  for at, play in plays {
+    if play.action is :free_throw(_) { found.push(find(plays, at).map(foul => foul - 2)) }
+  }
+
+  found
+}
+
+test "a technical in the middle of a trip has its own foul" {
+  expect fouls_in([
+    "B,foul,v,",
+    "A,ft_made,a,1/2",
+    "B,foul,v,technical",
+    "A,ft_made,b,1/1 technical",
+    "A,ft_miss,a,2/2",
+  ]) == [0, 2, 0]
+}
+
+test "a trip belongs to the other team's latest personal foul" {
+  expect fouls_in(["B,foul,v,", "A,sub,f,e", "B,foul,w,", "A,foul,b,", "A,ft_made,a,1/1"]) == [2]
+}
+
+test "a new foul doesn't take over a trip that has begun" {
+  expect fouls_in([
+    "B,foul,v,", "A,ft_made,a,1/2", "B,foul,w,", "A,ft_made,a,2/2", "A,ft_made,b,1/1",
+  ]) == [0, 0, 2]
+}
+
+test "technical fouls are shot in order" {
+  foul = "B,foul,v,technical"
+  throw = "A,ft_made,a,1/1 technical"
+  expect fouls_in([foul, "A,sub,f,e", foul, throw, throw]) == [0, 2]
+}
+
+test "a trip whose first shot wasn't logged still finds its foul" {
+  expect fouls_in(["B,foul,v,", "A,ft_made,a,2/2"]) == [0]
+}
+
+test "an unrelated foul doesn't stand in for a missing one" {
+  foul =
+    each("2,5:01,B,foul,v,", "1,5:00,B,foul,v,", "2,5:00,A,foul,a,", "2,5:00,B,foul,v,technical")
+  expect find(plays_of([foul, "2,5:00,A,ft_made,a,1/1", "2,5:00,B,foul,w,"]), 3) is none
+}
