@@ -20,3 +20,5 @@
 - A player who leaves without having been named is taken to be the `?` on court. If there's none, or the player who comes on is already there, the side is unknown until its next `lineup` row. Earlier plays aren't filled in afterward.
 - Names are compared exactly, apart from the spaces around them.
 - If a stoppage has several fouls of one kind, a trip to the line takes the latest unused personal foul, or the earliest unused technical or flagrant one. A trip with none left shares the foul of the trip before it.
+- A rebound is ignored unless it follows a missed shot or a personal foul's missed last free throw. A defensive rebound at 0:00 begins no possession.
+- A team that misses and then plays again, with no rebound logged, has kept its possession.

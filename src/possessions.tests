@@ -1,0 +1,58 @@
+import ./helpers { plays_of }
+
+// Returns, for each possession, which of these rows are in it.
+fn possessions_in(rows: [Str]) -> Text {
+  counted = divide(plays_of(rows)).filter(passage => passage.is_possession)
+  counted.map(passage => passage.positions.map(at => "{at - 2}").join(",")).join(" ")
+}
+
+test "a basket, a turnover or a defensive rebound hands over the ball" {
+  expect possessions_in([
+    "1,9:00,A,made,a,2", "1,8:50,B,turnover,v,", "1,8:40,A,miss,a,3", "1,8:38,B,rebound,v,",
+    "1,8:20,B,miss,v,2",
+  ]) == "0 1 2 3,4"
+}
+
+test "an offensive rebound continues the possession" {
+  miss = "1,9:00,A,{each("miss,a,2", "ft_miss,a,2/2")}"
+  expect possessions_in([miss, "1,8:58,A,rebound,{each("b", "")},", "1,8:50,A,made,b,2"]) == "0,1,2"
+}
+
+test "a basket and its bonus free throw are one possession" {
+  expect possessions_in([
+    "1,9:00,A,made,a,2", "1,9:00,B,foul,v,", "1,9:00,A,ft_miss,a,1/1", "1,8:58,A,rebound,b,",
+    "1,8:57,A,made,b,2",
+  ]) == "0,2,3,4"
+}
+
+test "a technical free throw doesn't interrupt the other team" {
+  expect possessions_in([
+    "1,9:00,A,miss,a,2",
+    "1,8:58,A,rebound,a,",
+    "1,8:55,B,ft_miss,v,1/1 technical",
+    "1,8:55,B,rebound,,",
+    "1,8:50,A,made,a,2",
+  ]) == "0,1,4"
+}
+
+test "the ball is kept after a flagrant foul" {
+  expect possessions_in(["1,9:00,A,ft_made,a,2/2 flagrant", "1,8:50,A,made,a,2"]) == "0,1"
+}
+
+test "a rebound between free throws or at the buzzer isn't a possession" {
+  expect possessions_in(["1,9:00,A,ft_miss,a,1/2", "1,9:00,B,rebound,,", "1,9:00,A,ft_made,a,2/2"])
+    == "0,2"
+  expect possessions_in(["1,0:01,A,miss,a,3", "1,0:00,B,rebound,,"]) == "0"
+  expect possessions_in(["1,0:01,A,miss,a,3", "1,0:00.1,B,rebound,v,"]) == "0 1"
+}
+
+test "a possession ends with its period" {
+  expect possessions_in(["1,0:02,A,miss,a,2", "1,0:01,A,rebound,a,", "2,11:50,A,made,a,2"])
+    == "0,1 2"
+}
+
+test "two turns stay apart when the log has nothing for the other team between them" {
+  ending = each("made,a,2", "ft_made,a,2/2", "turnover,a,")
+  expect possessions_in(["1,9:00,A,{ending}", "1,8:30,A,{each("miss,a,2", "ft_made,a,1/2")}"])
+    == "0 1"
+}
