@@ -22,3 +22,4 @@
 - If a stoppage has several fouls of one kind, a trip to the line takes the latest unused personal foul, or the earliest unused technical or flagrant one. A trip with none left shares the foul of the trip before it.
 - A rebound is ignored unless it follows a missed shot or a personal foul's missed last free throw. A defensive rebound at 0:00 begins no possession.
 - A team that misses and then plays again, with no rebound logged, has kept its possession.
+- A possession that ends with a free throw whose foul is missing is unassigned too, unless that was a basket's bonus.

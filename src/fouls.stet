@@ -10,19 +10,20 @@ pub spec fn could_award(foul: Play, shot: Play) -> Bool {
     and foul.time == shot.time
 }
 
+// There's been no foul that could award this free throw since the clock stopped.
+pub spec fn is_missing(plays: [Play], at: Int) -> Bool {
+  0 <= at < plays.size and every foul in 0..at {
+    if could_award(plays[foul], plays[at]) {
+      any between in foul..at { plays[between].time != plays[at].time }
+    }
+  }
+}
+
 // Returns the position of the foul behind the free throw at `at`, or none if the log lacks it.
 pub fn find(plays: [Play], at: Size) -> Size? {
   require at < plays.size
   claim if result is some(foul) { foul < at and could_award(plays[foul], plays[at]) }
-
-  // It gives up only if there's been no such foul since the clock stopped.
-  claim if result is none {
-    every foul in 0..at {
-      if could_award(plays[foul], plays[at]) {
-        any between in foul..at { plays[between].time != plays[at].time }
-      }
-    }
-  }
+  claim if result is none { is_missing(plays, at) }
 
   shot = plays[at]
   :free_throw(throw) = shot.action else return none

@@ -1,0 +1,46 @@
+import ./helpers { initials, plays_of }
+
+// Lists the lineup, points and possessions of each play that adds anything.
+fn credited(rows: [Str]) -> Text {
+  count(plays_of(rows)).credits
+    .filter(given => given.tally != Tally {})
+    .map(
+      given => "{initials(given.lineup)} {given.tally.points}/{given.tally.possessions.to_int(:down)}"
+    )
+    .join(", ")
+}
+
+test "free throws and their possession go to the lineup at the foul" {
+  expect credited([
+    "1,9:00,B,foul,v,", "1,9:00,A,sub,f,e", "1,9:00,A,ft_made,a,1/2", "1,9:00,A,sub,g,d",
+    "1,9:00,A,ft_made,a,2/2",
+  ]) == "abcde 1/0, abcde 1/1"
+}
+
+test "a substitute's putback is the new lineup's" {
+  expect credited([
+    "1,9:00,B,foul,v,", "1,9:00,A,ft_made,a,1/2", "1,9:00,A,sub,f,e", "1,9:00,A,ft_miss,a,2/2",
+    "1,8:59,A,rebound,f,", "1,8:58,A,made,f,2",
+  ]) == "abcde 1/0, abcdf 2/1"
+}
+
+test "a technical free throw adds a point and no possession" {
+  expect credited([
+    "1,9:00,B,foul,v,technical",
+    "1,9:00,A,sub,f,e",
+    "1,9:00,A,ft_made,f,1/1 technical",
+  ]) == "abcde 1/0"
+}
+
+test "it's the court at the foul that has to be five a side" {
+  foul = "1,9:00,B,foul,v,"
+  throw = "1,9:00,A,ft_made,a,1/1"
+  expect credited([foul, "1,9:00,B,sub,?,z", throw]) == "abcde 1/1"
+  expect credited(["1,9:30,B,sub,?,z", foul, "1,9:00,B,sub,z,?", throw]) == "none 1/1"
+}
+
+test "a free throw with no foul is unassigned, but a basket keeps its possession" {
+  throw = "1,9:00,A,ft_made,a,1/1"
+  expect credited([throw]) == "none 1/1"
+  expect credited(["1,9:00,A,made,a,2", throw]) == "abcde 2/1, none 1/0"
+}
