@@ -23,3 +23,5 @@
 - A rebound is ignored unless it follows a missed shot or a personal foul's missed last free throw. A defensive rebound at 0:00 begins no possession.
 - A team that misses and then plays again, with no rebound logged, has kept its possession.
 - A possession that ends with a free throw whose foul is missing is unassigned too, unless that was a basket's bonus.
+- A lineup with no possessions, or a negative estimate, has no rating. Ratings round half to even, and Change is the difference of the two as shown.
+- Teams are listed in the log's order, and lineups by most counted possessions. A lineup with nothing credited either way isn't listed.

@@ -10,6 +10,10 @@ pub type Possessions = Decimal(2)
 
 pub data Tally { points: Int = 0, possessions: Possessions = 0 }
 
+pub fn Tally.plus(self, other: Tally) -> Tally {
+  Tally { points: @points + other.points, possessions: @possessions + other.possessions }
+}
+
 // What one play adds to a lineup. With no lineup, it's unassigned.
 pub data Credit { side: Side, lineup: Lineup?, tally: Tally }
 

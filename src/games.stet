@@ -39,3 +39,9 @@ pub fn Play.points(self) -> Points {
     else => 0
   }
 }
+
+pub fn Play.points_for(self, side: Side) -> Points {
+  if @side == side { @points() } else { 0 }
+}
+
+pub fn Game.points_scored(self, side: Side) -> Int { @plays.sum(play => play.points_for(side)) }

@@ -1,4 +1,5 @@
 // Ways for tests to write games between the teams A and B.
+import ./comparison { Comparison }
 import ./court { Lineup }
 import ./games { Play }
 import ./old_module { GameLog }
@@ -14,6 +15,8 @@ pub const starters: List<Str> = ["1,12:00,A,lineup,,a;b;c;d;e", "1,12:00,B,lineu
 
 // Returns the two starting lineups and then these rows, so the first row is on line 4.
 pub fn plays_of(rows: [Str]) -> List<Play> { GameLog.parse(log_of(starters + rows)).game(0).plays }
+
+pub fn compared(log: Str) -> Comparison { comparison.of_log(GameLog.parse(log)) }
 
 pub fn initials(lineup: Lineup?) -> Text {
   if lineup is some(five) { five.players.join("") } else { "none" }

@@ -4,8 +4,9 @@
 import cli
 import io
 import system
-import ./games { Side }
+import ./comparison { WrongScore }
 import ./old_module { GameLog, InvalidLog }
+import ./report
 
 // Rates basketball lineups by points per possession.
 type Command =
@@ -15,12 +16,8 @@ Command is cli.Cli
 
 fn compare(file: cli.FileOrDash) {
   log = GameLog.parse(io.reader_or_stdin(file.path()).read_all())
-  for index in 0..log.game_count() {
-    game = log.game(index)
-    for side in Side.all {
-      Console.print("{game.team(side).name} {game.team(side).final_score}")
-    }
-  }
+  text = report.render(comparison.of_log(log))
+  io.with_stdout(add => add(text))
 }
 
 fn report_error(exit_code: u8, message: Str) -> u8 {
@@ -38,6 +35,7 @@ fn main() -> u8 {
   run(command) catch failure {
     return match failure {
       InvalidLog(invalid) => report_error(1, "line {invalid.line}: {invalid.reason}")
+      WrongScore(wrong) => report_error(1, wrong.message())
       io.Error(e) => report_error(2, "{e}")
     }
   }

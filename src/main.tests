@@ -30,3 +30,11 @@ test "a missing file or command exits with 2" with scenarios {
     expect run_command("").exit_code == 2
   })
 }
+
+test "a game whose plays miss its final score is refused" with scenarios {
+  with_tool(() => {
+    stderr = "lineups: game g: the plays of B add up to 0, but its final score is 3\n"
+    expect run_command("compare -", input: log_of(["1,5:00,A,made,a,2"], 2, 3))
+      == CommandResult { exit_code: 1, stderr }
+  })
+}

@@ -1,0 +1,41 @@
+// Puts games through the old and the new rules, and collects what the report needs.
+import ./credit
+import ./games { Game, Side, Team }
+import ./old_module { Estimate, GameLog }
+import ./ratings { TeamRecord }
+
+pub data Comparison { teams: Map<Text, TeamRecord> = Map() }
+
+// A team's plays don't add up to the final score in the log.
+pub data WrongScore { game: Text, team: Team, scored: Int }
+
+pub fn WrongScore.message(self) -> Text {
+  "game {@game}: the plays of {@team.name} add up to {@scored}, "
+    + "but its final score is {@team.final_score}"
+}
+
+pub fn of_log(log: GameLog) -> Comparison {
+  var compared = Comparison {}
+  for index in 0..log.game_count() { compared.add_game(log.game(index), log.estimates(index)) }
+  compared
+}
+
+fn Comparison.add_game(edit self, game: Game, estimates: [Estimate]) {
+  claim succeeds == every side: Side { game.points_scored(side) == game.team(side).final_score }
+
+  check_score(game, :first)
+  check_score(game, :second)
+
+  count = credit.count(game.plays)
+  estimated = credit.from_estimates(game.plays, estimates)
+  for side in Side.all {
+    edit team = @teams.get_or_insert(game.team(side).name, TeamRecord.new())
+    team.add_game(game, side, count.credits, estimated)
+  }
+}
+
+fn check_score(game: Game, side: Side) {
+  team = game.team(side)
+  scored = game.points_scored(side)
+  if scored != team.final_score { fail WrongScore { game: game.name, team, scored } }
+}

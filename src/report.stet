@@ -1,0 +1,74 @@
+// Writes a comparison out for an analyst to read.
+import printf
+import unicode
+import ./comparison { Comparison }
+import ./court { Lineup }
+import ./credit { Tally }
+import ./ratings { Rating, TeamRecord }
+
+pub fn render(compared: Comparison) -> Text {
+  var out = "RATINGS, in points per possession\n"
+  for name, team in compared.teams {
+    out.add(
+      "\n" + line(
+        "{name}: {team.score.with_noun("point", "points")} in {team.games.with_noun("game", "games")}"
+      )
+    )
+    out.add(ratings_table(team))
+  }
+
+  out
+}
+
+// Names come from the log, so they're made safe for a terminal.
+fn line(text: Str) -> Text { printf.replace_control_chars(text) + "\n" }
+
+fn lineup_name(lineup: Lineup?) -> Text {
+  if lineup is some(five) { five.players.join("; ") } else { "unassigned" }
+}
+
+fn signed(number: Str) -> Text {
+  if number.starts_with("-") { number } else { "+{number}" }
+}
+
+const rating_columns: List<Text> = [
+  "Lineup", "Old pts", "Old poss", "Old rating", "New pts", "New poss", "New rating", "Change",
+]
+
+fn ratings_table(team: TeamRecord) -> Text {
+  var lineups = Set.of(team.counted.lineups.keys() + team.estimated.lineups.keys()).keys()
+  lineups.sort_by(lineup => (-team.counted.tally(lineup).possessions.units, lineup.players))
+
+  var rows: List<List<Text>> = [rating_columns]
+  for lineup in lineups {
+    rows.push(ratings_row(lineup, team.estimated.tally(lineup), team.counted.tally(lineup)))
+  }
+
+  rows.push(ratings_row(none, team.estimated.unassigned, team.counted.unassigned))
+  unicode.format_table(rows, [:left, :right, :right, :right, :right, :right, :right, :right])
+}
+
+fn ratings_row(lineup: Lineup?, estimated: Tally, counted: Tally) -> List<Text> {
+  before = if lineup is none { none } else { ratings.rating(estimated) }
+  after = if lineup is none { none } else { ratings.rating(counted) }
+  change: Text = if before is some(was) and after is some(now) {
+    signed("{now - was}")
+  } else {
+    "-"
+  }
+
+  [
+    lineup_name(lineup),
+    "{estimated.points}",
+    "{estimated.possessions}",
+    rating_text(before),
+    "{counted.points}",
+    counted.possessions.text().without_trailing_zeros(),
+    rating_text(after),
+    change,
+  ]
+}
+
+fn rating_text(rating: Rating?) -> Text {
+  if rating is some(known) { "{known}" } else { "-" }
+}
