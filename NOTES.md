@@ -25,3 +25,4 @@
 - A possession that ends with a free throw whose foul is missing is unassigned too, unless that was a basket's bonus.
 - A lineup with no possessions, or a negative estimate, has no rating. Ratings round half to even, and Change is the difference of the two as shown.
 - Teams are listed in the log's order, and lineups by most counted possessions. A lineup with nothing credited either way isn't listed.
+- A gap that opens and closes between `lineup` or `sub` rows, with the clock stopped and nothing played, isn't a stretch.

@@ -3,8 +3,9 @@ import ./credit
 import ./games { Game, Side, Team }
 import ./old_module { Estimate, GameLog }
 import ./ratings { TeamRecord }
+import ./stretches { Stretch }
 
-pub data Comparison { teams: Map<Text, TeamRecord> = Map() }
+pub data Comparison { teams: Map<Text, TeamRecord> = Map(), stretches: List<Stretch> = [] }
 
 // A team's plays don't add up to the final score in the log.
 pub data WrongScore { game: Text, team: Team, scored: Int }
@@ -32,6 +33,8 @@ fn Comparison.add_game(edit self, game: Game, estimates: [Estimate]) {
     edit team = @teams.get_or_insert(game.team(side).name, TeamRecord.new())
     team.add_game(game, side, count.credits, estimated)
   }
+
+  @stretches.append(stretches.find(game, count.courts))
 }
 
 fn check_score(game: Game, side: Side) {

@@ -2,9 +2,11 @@
 import printf
 import unicode
 import ./comparison { Comparison }
-import ./court { Lineup }
+import ./court { Floor, Lineup }
 import ./credit { Tally }
+import ./games { GameTime, Play }
 import ./ratings { Rating, TeamRecord }
+import ./stretches { Stretch }
 
 pub fn render(compared: Comparison) -> Text {
   var out = "RATINGS, in points per possession\n"
@@ -16,6 +18,9 @@ pub fn render(compared: Comparison) -> Text {
     )
     out.add(ratings_table(team))
   }
+
+  out.add("\nSTRETCHES LEFT OUT OF THE NEW RATINGS: {compared.stretches.size}\n")
+  for stretch in compared.stretches { out.add("\n" + stretch_text(stretch)) }
 
   out
 }
@@ -71,4 +76,37 @@ fn ratings_row(lineup: Lineup?, estimated: Tally, counted: Tally) -> List<Text> 
 
 fn rating_text(rating: Rating?) -> Text {
   if rating is some(known) { "{known}" } else { "-" }
+}
+
+fn stretch_text(stretch: Stretch) -> Text {
+  until: Text = if stretch.until is some(play) { place(play) } else { "the end of the game" }
+  var out = line("{stretch.game}, from {place(stretch.from)} to {until}")
+  for part in stretch.teams {
+    for floor in part.problems { out.add(line("  {part.team}: {floor_problem(floor)}")) }
+  }
+
+  points = stretch.teams.map(part => "{part.team} {part.points}").join(", ")
+  out + line("  Unassigned points: {points}")
+}
+
+fn floor_problem(floor: Floor) -> Text {
+  match floor {
+    :unlisted => "no lineup has been given"
+    :listed(players) =>
+      "not five known players ({players.map(player => player_name(player)).join("; ")})"
+    :contradicted(at_line) => "the substitution on line {at_line} doesn't fit who was on court"
+  }
+}
+
+fn player_name(player: Text?) -> Text { player else "?" }
+
+fn place(play: Play) -> Text {
+  "period {play.time.period} at {clock(play.time)} (line {play.line})"
+}
+
+fn clock(time: GameTime) -> Text {
+  seconds = time.tenths_left / 10
+  tenths = time.tenths_left % 10
+  whole = "{seconds / 60}:{(seconds % 60).zero_pad(2)}"
+  if tenths == 0 { whole } else { "{whole}.{tenths}" }
 }
