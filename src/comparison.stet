@@ -1,11 +1,16 @@
 // Puts games through the old and the new rules, and collects what the report needs.
+import ./changes { Change }
 import ./credit
 import ./games { Game, Side, Team }
 import ./old_module { Estimate, GameLog }
 import ./ratings { TeamRecord }
 import ./stretches { Stretch }
 
-pub data Comparison { teams: Map<Text, TeamRecord> = Map(), stretches: List<Stretch> = [] }
+pub data Comparison {
+  teams: Map<Text, TeamRecord> = Map(),
+  stretches: List<Stretch> = [],
+  changes: List<Change> = [],
+}
 
 // A team's plays don't add up to the final score in the log.
 pub data WrongScore { game: Text, team: Team, scored: Int }
@@ -35,6 +40,7 @@ fn Comparison.add_game(edit self, game: Game, estimates: [Estimate]) {
   }
 
   @stretches.append(stretches.find(game, count.courts))
+  @changes.append(changes.find(game, count, estimated))
 }
 
 fn check_score(game: Game, side: Side) {

@@ -14,6 +14,10 @@ pub fn Tally.plus(self, other: Tally) -> Tally {
   Tally { points: @points + other.points, possessions: @possessions + other.possessions }
 }
 
+pub fn Tally.minus(self, other: Tally) -> Tally {
+  Tally { points: @points - other.points, possessions: @possessions - other.possessions }
+}
+
 // What one play adds to a lineup. With no lineup, it's unassigned.
 pub data Credit { side: Side, lineup: Lineup?, tally: Tally }
 

@@ -45,3 +45,5 @@ pub fn Play.points_for(self, side: Side) -> Points {
 }
 
 pub fn Game.points_scored(self, side: Side) -> Int { @plays.sum(play => play.points_for(side)) }
+
+pub fn Play.changes_players(self) -> Bool { @action is :lineup(_) | :substitution(_, _) }

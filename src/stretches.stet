@@ -8,7 +8,7 @@ data Span { start: Size, end: Size } where start < end
 
 // A court doesn't matter if it only stands between two changes of players, with the clock stopped.
 fn is_played_on(plays: [Play], at: Size) -> Bool {
-  if plays[at].action is not :lineup(_) | :substitution(_, _) { return true }
+  if not plays[at].changes_players() { return true }
   at + 1 == plays.size or plays[at + 1].time != plays[at].time
 }
 

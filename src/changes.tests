@@ -1,0 +1,111 @@
+import ./games { FoulKind }
+import ./helpers { compared, initials, log_of, starters }
+
+// Describes each change that these rows cause, where A scores all the points.
+fn changes_in(rows: [Str], points: Int = 0) -> List<Text> {
+  compared(log_of(starters + rows, points)).changes.map(change => {
+    reasons = change.reasons.map(reason => reason.name)
+    shifts =
+      change.shifts.map((lineup, shift) => "{initials(lineup)} {shift.points}/{shift.possessions}")
+    "{reasons.join(" ")}: {shifts.join(", ")}"
+  })
+}
+
+test "a possession that the formula gets right isn't listed" {
+  expect changes_in(["1,9:00,A,miss,a,2", "1,8:58,A,rebound,b,", "1,8:55,A,made,b,2"], 2).is_empty()
+}
+
+test "a free throw after a substitution moves back to the lineup at the foul" {
+  rows: List<Str> = [
+    "1,9:00,B,foul,v,", "1,9:00,A,ft_made,a,1/2", "1,9:00,A,sub,f,e", "1,9:00,A,ft_made,a,2/2",
+  ]
+  expect changes_in(rows, 2) == ["lineup_at_foul free_throw_weight: abcde 1/0.56, abcdf -1/-0.44"]
+  expect compared(log_of(starters + rows, 2)).changes[0].plays.map(play => play.line)
+    == [4, 5, 6, 7]
+}
+
+test "each other kind of change has its reason" {
+  miss = "1,9:00,A,miss,a,2"
+  expect changes_in(["1,9:00,B,sub,?,z", miss]) == ["in_stretch: none 0/1.00, abcde 0/-1.00"]
+  expect changes_in(["1,9:00,A,ft_made,a,1/1 technical"], 1)
+    == ["missing_foul technical: none 1/0.00, abcde -1/-0.44"]
+  expect changes_in([miss, "1,9:00,A,rebound,,", miss]) == ["unseen_rebound: abcde 0/-1.00"]
+  expect changes_in([miss, "2,9:00,A,rebound,a,"]) == ["stray_rebound: abcde 0/1.00"]
+  expect changes_in([miss, "1,0:02,B,rebound,v,"]) == ["no_attempt: vwxyz 0/1.00"]
+  expect changes_in([miss, "1,9:00,A,sub,f,e", "1,9:00,A,rebound,f,", miss])
+    == ["shared_possession: abcde 0/-1.00, abcdf 0/1.00"]
+}
+
+// Rows in any order, which needn't make sense as basketball.
+type Row =
+  | shot(is_made: Bool)
+  | free_throw(is_made: Bool, is_last: Bool, foul: FoulKind)
+  | foul(FoulKind)
+  | other(Other)
+  | next_second
+  | next_period
+
+table Other    | text: Str {
+  rebound      | "rebound,a,"
+  team_rebound | "rebound,,"
+  turnover     | "turnover,a,"
+  five         | "lineup,,a;b;c;d;e"
+  four         | "lineup,,a;b;c;d"
+  reserve_on   | "sub,f,e"
+  reserve_off  | "sub,e,f"
+  unknown_on   | "sub,?,e"
+}
+
+// Returns the log, with the points of A and of B.
+fn write_rows(rows: [(Bool, Row)]) -> (Text, Map<Text, Int>) {
+  var lines: List<Text> = ["1,99:00,A,lineup,,a;b;c;d;e", "1,99:00,B,lineup,,a;b;c;d;e"]
+  var scores: Map<Text, Int> = Map.of_pairs([("A", 0), ("B", 0)]), period = 1, seconds = 99 * 60
+  for (is_a, row) in rows {
+    team = if is_a { "A" } else { "B" }
+    if row is :shot(true) { scores[team] += 3 }
+    if row is :free_throw(true, _, _) { scores[team] += 1 }
+    event: Text = match row {
+      :shot(is_made) => if is_made { "made,a,3" } else { "miss,a,3" }
+      :free_throw(is_made, is_last, foul) => {
+        "ft_{if is_made { "made" } else { "miss" }},a,{if is_last { 2 } else { 1 }}/2 {foul.name}"
+      }
+      :foul(kind) => "foul,a,{kind.name}"
+      :other(other) => other.text
+      :next_second => {
+        seconds -= 1
+        continue
+      }
+      :next_period => {
+        period += 1
+        continue
+      }
+    }
+
+    lines.push("{period},{seconds / 60}:{(seconds % 60).zero_pad(2)},{team},{event}")
+  }
+
+  (log_of(lines.map(line => line[..]), scores["A"], scores["B"]), scores)
+}
+
+test "the changes explain the whole difference, and each has a reason" (rows: List<(Bool, Row)>) {
+  (log, scores) = write_rows(rows)
+  found = compared(log)
+  expect found.changes.all(change => not change.reasons.is_empty())
+
+  for name, team in found.teams {
+    var explained = Map<Lineup?, Tally>()
+    explained[none] = team.estimated.unassigned
+    for lineup, tally in team.estimated.lineups { explained[lineup] = tally }
+    expect explained.values().sum(tally => tally.points) == scores[name]
+
+    for change in found.changes.filter(change => change.team == name) {
+      for lineup, shift in change.shifts {
+        explained[lineup] = (explained.get(lineup) else Tally {}).plus(shift)
+      }
+    }
+
+    expect explained.swap_remove(none) == team.counted.unassigned
+    for lineup, tally in team.counted.lineups { expect explained.swap_remove(lineup) == tally }
+    expect explained.all((_, tally) => tally == Tally {})
+  }
+}
