@@ -3,6 +3,7 @@ import server/scenarios { CommandResult, run_command }
 import ./helpers { log_of }
 
 const scrimmage: [u8] = embed "../games/scrimmage.csv"
+const scrimmage_report: [u8] = embed "../games/scrimmage.txt"
 
 fn with_tool(scene: fn()) {
   scenarios.run(main, autostart: false, files: [("scrimmage.csv", scrimmage)], scene)
@@ -11,7 +12,7 @@ fn with_tool(scene: fn()) {
 test "a log is read from a file or from standard input" with scenarios {
   with_tool(() => {
     from_file = run_command("compare scrimmage.csv")
-    expect from_file.exit_code == 0 and from_file.stdout.contains("Herons")
+    expect from_file.exit_code == 0 and from_file.stdout.bytes == scrimmage_report
     expect run_command("compare -", input: scrimmage) == from_file
   })
 }

@@ -1,6 +1,7 @@
 // Writes a comparison out for an analyst to read.
 import printf
 import unicode
+import ./changes { Change }
 import ./comparison { Comparison }
 import ./court { Floor, Lineup }
 import ./credit { Tally }
@@ -21,6 +22,9 @@ pub fn render(compared: Comparison) -> Text {
 
   out.add("\nSTRETCHES LEFT OUT OF THE NEW RATINGS: {compared.stretches.size}\n")
   for stretch in compared.stretches { out.add("\n" + stretch_text(stretch)) }
+
+  out.add("\nPLAYS RESPONSIBLE FOR THE CHANGES, new minus old: {compared.changes.size}\n")
+  for change in compared.changes { out.add("\n" + change_text(change)) }
 
   out
 }
@@ -92,13 +96,14 @@ fn stretch_text(stretch: Stretch) -> Text {
 fn floor_problem(floor: Floor) -> Text {
   match floor {
     :unlisted => "no lineup has been given"
-    :listed(players) =>
-      "not five known players ({players.map(player => player_name(player)).join("; ")})"
+    :listed(players) => "not five known players ({player_names(players)})"
     :contradicted(at_line) => "the substitution on line {at_line} doesn't fit who was on court"
   }
 }
 
 fn player_name(player: Text?) -> Text { player else "?" }
+
+fn player_names(players: [Text?]) -> Text { players.map(player => player_name(player)).join("; ") }
 
 fn place(play: Play) -> Text {
   "period {play.time.period} at {clock(play.time)} (line {play.line})"
@@ -109,4 +114,39 @@ fn clock(time: GameTime) -> Text {
   tenths = time.tenths_left % 10
   whole = "{seconds / 60}:{(seconds % 60).zero_pad(2)}"
   if tenths == 0 { whole } else { "{whole}.{tenths}" }
+}
+
+fn change_text(change: Change) -> Text {
+  var out = line("{change.game}, period {change.plays[0].time.period}, {change.team}")
+  for play in change.plays {
+    out.add(line("  {clock(play.time)} {play_text(play)} (line {play.line})"))
+  }
+
+  for reason in change.reasons { out.add("  Why: {reason.text}\n") }
+  for lineup, shift in change.shifts {
+    points = signed("{shift.points}")
+    possessions = signed("{shift.possessions}")
+    out.add(line("  {points} pts {possessions} poss  {lineup_name(lineup)}"))
+  }
+
+  out
+}
+
+fn play_text(play: Play) -> Text {
+  who: Str = if play.player.is_empty() { "the team" } else { play.player }
+  match play.action {
+    :lineup(players) => "on court: {player_names(players)}"
+    :substitution(entering, leaving) => "{player_name(entering)} replaces {player_name(leaving)}"
+    :shot(shot) => "{who} {outcome(shot.is_made)} a {shot.value}"
+    :free_throw(throw) =>
+      "{who} {outcome(throw.is_made)} free throw {throw.attempt}/{throw.attempts}"
+    :rebound => "{who} rebounds"
+    :turnover => "{who} turns the ball over"
+    :foul(kind) =>
+      "{kind.name} foul by {if play.player.is_empty() { "the other team" } else { who }}"
+  }
+}
+
+fn outcome(is_made: Bool) -> Text {
+  if is_made { "makes" } else { "misses" }
 }

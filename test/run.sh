@@ -4,4 +4,4 @@ set -eu
 project=$(dirname "$0")/..
 
 "$PROGRAM" compare "$project/games/scrimmage.csv" > report
-grep -q Herons report
+diff "$project/games/scrimmage.txt" report
