@@ -59,6 +59,16 @@ fn role(play: Play, latest: read Play?) -> Role {
   }
 }
 
+// Scorers give a missed technical's rebound to the shooter's team, whoever really gets the ball.
+fn is_rebound_of_technical(plays: [Play], at: Size) -> Bool {
+  previous = plays.get(at - 1) else return false
+  :free_throw(throw) = previous.action else return false
+  throw.foul is :technical
+    and not throw.is_made
+    and plays[at].action is :rebound
+    and plays[at].side == previous.side
+}
+
 // For each play, returns the position at which its possession began, or none if it's outside any.
 fn starts(plays: [Play]) -> List<Size?> {
   claim result.size == plays.size
@@ -102,7 +112,14 @@ fn starts(plays: [Play]) -> List<Size?> {
       }
     }
 
-    part = if latest is some(last) { role(play, plays[last]) } else { role(play, none) }
+    part = if is_rebound_of_technical(plays, at) {
+      Role.outside
+    } else if latest is some(last) {
+      role(play, plays[last])
+    } else {
+      role(play, none)
+    }
+
     if part is :begins { start = at }
     if part is :outside {
       found.push(none)

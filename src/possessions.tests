@@ -56,3 +56,13 @@ test "two turns stay apart when the log has nothing for the other team between t
   expect possessions_in(["1,9:00,A,{ending}", "1,8:30,A,{each("miss,a,2", "ft_made,a,1/2")}"])
     == "0 1"
 }
+
+test "a missed technical's team rebound doesn't take a loose ball" {
+  expect possessions_in([
+    "1,9:00,A,miss,a,2",
+    "1,8:58,B,ft_miss,v,1/1 technical",
+    "1,8:58,B,rebound,,",
+    "1,8:58,A,rebound,,",
+    "1,8:50,A,made,a,2",
+  ]) == "0,3,4"
+}
