@@ -39,3 +39,13 @@ test "a game whose plays miss its final score is refused" with scenarios {
       == CommandResult { exit_code: 1, stderr }
   })
 }
+
+test "invented games repeat by their seed, and can be compared" with scenarios {
+  with_tool(() => {
+    log = run_command("invent --games 2 --seed 7").stdout
+    expect run_command("invent --games 2 --seed 7").stdout == log
+    expect run_command("invent --games 2 --seed 8").stdout != log
+    expect run_command("compare -", input: log).stdout.contains("points in 2 games")
+    expect run_command("invent --games 0").exit_code == 2
+  })
+}
