@@ -14,7 +14,7 @@ unassigned                      2      2.00           -        2         2      
 STRETCHES LEFT OUT OF THE NEW RATINGS: 1
 
 scrimmage, from period 2 at 3:00 (line 23) to period 2 at 1:58 (line 27)
-  Otters: not five known players (Max; Ned; Oli; Pat; ?)
+  Otters: a player on court is unknown
   Unassigned points: Herons 2, Otters 2
 
 PLAYS RESPONSIBLE FOR THE CHANGES, new minus old: 5

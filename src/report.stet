@@ -3,11 +3,11 @@ import printf
 import unicode
 import ./changes { Change }
 import ./comparison { Comparison }
-import ./court { Floor, Lineup }
+import ./court { Lineup }
 import ./credit { Tally }
 import ./games { GameTime, Play }
 import ./ratings { Rating, TeamRecord }
-import ./stretches { Stretch }
+import ./stretches { Problem, Stretch }
 
 pub fn render(compared: Comparison) -> Text {
   var out = "RATINGS, in points per possession\n"
@@ -86,18 +86,20 @@ fn stretch_text(stretch: Stretch) -> Text {
   until: Text = if stretch.until is some(play) { place(play) } else { "the end of the game" }
   var out = line("{stretch.game}, from {place(stretch.from)} to {until}")
   for part in stretch.teams {
-    for floor in part.problems { out.add(line("  {part.team}: {floor_problem(floor)}")) }
+    for problem in part.problems { out.add(line("  {part.team}: {problem_text(problem)}")) }
   }
 
   points = stretch.teams.map(part => "{part.team} {part.points}").join(", ")
   out + line("  Unassigned points: {points}")
 }
 
-fn floor_problem(floor: Floor) -> Text {
-  match floor {
-    :unlisted => "no lineup has been given"
-    :listed(players) => "not five known players ({player_names(players)})"
-    :contradicted(at_line) => "the substitution on line {at_line} doesn't fit who was on court"
+fn problem_text(problem: Problem) -> Text {
+  match problem {
+    :no_lineup => "no lineup has been given"
+    :wrong_count(count) => "{count.with_noun("player", "players")} on court"
+    :unknown_player => "a player on court is unknown"
+    :repeated_player => "a player is listed twice"
+    :impossible_substitution(at) => "the substitution on line {at} doesn't fit who was on court"
   }
 }
 

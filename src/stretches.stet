@@ -48,8 +48,27 @@ fn spans(plays: [Play], courts: [Court]) -> List<Span> {
   found
 }
 
-// One team's part in a stretch. `problems` has each of its floors that wasn't five known players.
-pub data TeamStretch { team: Text, problems: List<Floor>, points: Int }
+// Why a side isn't five known players.
+pub type Problem =
+  | no_lineup
+  | wrong_count(Size)
+  | unknown_player
+  | repeated_player
+  | impossible_substitution(line: Size)
+
+fn problem_with(floor: Floor) -> Problem? {
+  if floor.lineup() is not none { return none }
+  match floor {
+    :unlisted => :no_lineup
+    :listed(players) if players.size != 5 => :wrong_count(players.size)
+    :listed(players) if players.any(player => player is none) => :unknown_player
+    :listed(_) => :repeated_player
+    :contradicted(line) => :impossible_substitution(line)
+  }
+}
+
+// One team's part in a stretch.
+pub data TeamStretch { team: Text, problems: List<Problem>, points: Int }
 
 // `until` is the play that ends the stretch, or none if the game ends first.
 pub data Stretch { game: Text, from: Play, until: Play?, teams: List<TeamStretch> }
@@ -67,11 +86,11 @@ pub fn find(game: Game, courts: [Court]) -> List<Stretch> {
   })
 }
 
-fn problems_in(span: Span, plays: [Play], courts: [Court], side: Side) -> List<Floor> {
-  var problems = List<Floor>()
+fn problems_in(span: Span, plays: [Play], courts: [Court], side: Side) -> List<Problem> {
+  var problems = List<Problem>()
   for at in span.start..span.end {
-    floor = courts[at].floor(side)
-    if floor.lineup() is none and is_played_on(plays, at) { problems.push_unique(floor) }
+    problem = problem_with(courts[at].floor(side)) else continue
+    if is_played_on(plays, at) { problems.push_unique(problem) }
   }
 
   problems

@@ -12,7 +12,7 @@ test "a stretch is reported even if only the clock runs in it" {
   [stretch] = stretches_in(starters + ["1,9:00,A,sub,?,e", "1,8:00,A,sub,f,?"])
     else panic("expected one stretch")
   expect stretch.from.line == 4 and stretch.until?.line == 5
-  expect stretch.teams[0].problems == [Floor.listed(["a", "b", "c", "d", none])]
+  expect stretch.teams[0].problems == [Problem.unknown_player]
   expect stretch.teams[1].problems.is_empty()
 }
 
@@ -20,7 +20,7 @@ test "a game with no lineups is one stretch" {
   [stretch] =
     stretches_in(["1,9:00,A,made,a,2", "2,8:00,A,made,a,3"], 5) else panic("expected one stretch")
   expect stretch.from.line == 2 and stretch.until is none
-  expect stretch.teams[0] == TeamStretch { team: "A", problems: [:unlisted], points: 5 }
+  expect stretch.teams[0] == TeamStretch { team: "A", problems: [:no_lineup], points: 5 }
 }
 
 test "a free throw is in the stretch that its foul is in" {
@@ -35,5 +35,5 @@ test "a free throw is in the stretch that its foul is in" {
   ]
   [stretch] = stretches_in(starters + rows, 3) else panic("expected one stretch")
   expect stretch.teams[0].points == 2
-  expect stretch.teams[1].problems == [Floor.contradicted(5)]
+  expect stretch.teams[1].problems == [Problem.impossible_substitution(5)]
 }
