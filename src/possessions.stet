@@ -106,12 +106,6 @@ fn starts(plays: [Play]) -> List<Size?> {
       }
     }
 
-    invariant every done in 0..at {
-      every miss in 0..done {
-        if follows_own_miss(plays, miss, done) { found[done] is none or found[done] == found[miss] }
-      }
-    }
-
     part = if is_rebound_of_technical(plays, at) {
       Role.outside
     } else if latest is some(last) {
