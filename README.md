@@ -48,7 +48,7 @@ A log is a UTF-8 CSV file with the header `game,period,clock,team,event,player,d
 Proved, for any plays that the reader returns:
 - The new points of a team's lineups, plus its unassigned points, equal the sum of its final scores. A game that has been read is refused just when its plays miss a final score.
 - A free throw is credited by the court at a foul that matches it, if its stoppage has one, and any other play by the court at that play. Choosing among several matching fouls is only tested.
-- A play is credited to no lineup unless that court has five different, known players on each side. Every other court that's played on is in a reported stretch. Following the substitutions is only tested.
+- A play is credited to no lineup unless that court has five different, known players on each side. Every other court that's played on is in a reported stretch. Following the substitutions, and telling which courts are played on, are only tested.
 - After a miss, a team's own rebound and its next play in that period never begin a new possession. A possession has one team's plays, from one period. The other ways that it ends, and counting it once for the right lineup, are only tested.
 
 Only tested: the Python, the ratings' arithmetic, the printed report, that the old ratings are the old module's, and that the listed plays add up to the whole difference. The new counts are also tested against invented games, whose inventor knows what each lineup really did. Python's answers are checked against their types on every call.
