@@ -6,10 +6,15 @@ pub type Lineup { pub readonly players: List<Text> }
   claim @players.size == 5
   claim every at in 1..@players.size { @players[at - 1] < @players[at] }
 
+pub spec fn are_five_known(listed: [Text?]) -> Bool {
+  listed.size == 5 and not listed.has(none) and listed.all_distinct(player => player)
+}
+
 // Returns none unless these are exactly five known players.
 pub fn Lineup.from_players(listed: [Text?]) -> Lineup? {
-  claim if result is not none {
-    listed.size == 5 and every player in listed { player is not none }
+  claim (result is not none) == are_five_known(listed)
+  claim if result is some(lineup) {
+    every name: Text { lineup.players.has(name) == listed.has(name) }
   }
 
   if listed.size != 5 or listed.any(player => player is none) { return none }
@@ -21,6 +26,17 @@ pub fn Lineup.from_players(listed: [Text?]) -> Lineup? {
   Lineup { players }
 }
 
+// The same five can't be split over two rows of the ratings.
+pub proof fn same_five_are_one_lineup(a: Lineup, b: Lineup) {
+  require every name: Text { a.players.has(name) == b.players.has(name) }
+  claim a == b
+
+  prove every name in a.players { b.players.has(name) }
+  prove every name in b.players { a.players.has(name) }
+
+  same_members_sorted(a.players, b.players, (x, y) => x < y)
+}
+
 // What the log says about one side's players.
 pub type Floor =
   | unlisted
@@ -28,10 +44,15 @@ pub type Floor =
   | contradicted(line: Size)  // The substitution on this line doesn't fit who was on court.
 
 pub fn Floor.lineup(self) -> Lineup? {
+  claim (result is not none) == (self is :listed(players) and are_five_known(players))
+  claim if self is :listed(players) { result == Lineup.from_players(players) }
+
   if self is :listed(players) { Lineup.from_players(players) } else { none }
 }
 
 fn Floor.after(self, play: Play) -> Floor {
+  claim is_floor_after(self, play, result)
+
   match play.action {
     :lineup(players) => :listed(players)
     :substitution(entering, leaving) if self is :listed(players) => {
@@ -71,12 +92,44 @@ pub fn Court.rated_lineup(self, side: Side) -> Lineup? {
   if @is_five_a_side() { @floor(side).lineup() } else { none }
 }
 
+// How one of a side's own plays changes who it has on court.
+spec fn is_floor_after(before: Floor, play: Play, after: Floor) -> Bool {
+  if play.action is :lineup(named) { return after is :listed(players) and players == named }
+  :substitution(entering, leaving) = play.action else return after == before
+  :listed(players) = before else return after == before
+
+  replaced = if players.has(leaving) { leaving } else { none }
+  if not players.has(replaced) or (entering is not none and players.has(entering)) {
+    return after == :contradicted(play.line)
+  }
+
+  after is :listed(next) and any place in 0..players.size {
+    players[place] == replaced and next == players.with_item_at(place, entering)
+  }
+}
+
+spec fn is_court_after(before: Court, play: Play, after: Court) -> Bool {
+  match play.side {
+    :first => is_floor_after(before.first, play, after.first) and after.second == before.second
+    :second => is_floor_after(before.second, play, after.second) and after.first == before.first
+  }
+}
+
 // Returns the court as each play leaves it.
 pub fn follow(plays: [Play]) -> List<Court> {
   claim result.size == plays.size
+  claim every at, play in plays {
+    is_court_after(
+      result.get(at - 1) else Court { first: :unlisted, second: :unlisted },
+      play,
+      result[at],
+    )
+  }
 
   var courts = List<Court>(), court = Court {}
   for play in plays {
+    invariant court == (courts.last() else Court {})
+
     match play.side {
       :first => court.first = court.first.after(play)
       :second => court.second = court.second.after(play)
