@@ -7,8 +7,58 @@ pub data Passage { positions: List<Size>, is_possession: Bool }
 
 // Puts each play in one passage.
 pub fn divide(plays: [Play]) -> List<Passage> {
+  claim is_partition(result, plays.size)
+  claim every passage in result { has_fitting_plays(plays, passage) }
+
+  // A miss is in one possession with the team's next attempt, if it has kept the ball until then.
+  claim every passage in result {
+    every miss in passage.positions {
+      every at in miss..plays.size {
+        if is_second_chance(plays, miss, at) { passage.positions.has(at) }
+      }
+    }
+  }
+
+  // Two turns with the ball are never taken for one.
+  claim every passage in result {
+    every from in passage.positions {
+      every to in passage.positions {
+        if from < to { can_go_on(plays, from, to) }
+      }
+    }
+  }
+
+  grouped(starts(plays))
+}
+
+// Gathers the plays whose possessions began at the same position.
+fn grouped(began: [Size?]) -> List<Passage> {
+  claim is_partition(result, began.size)
+  claim every passage in result {
+    first = passage.positions[0]
+    passage.is_possession == (began[first] is not none) and every at in 0..began.size {
+      passage.positions.has(at) == ((began[at] else at) == (began[first] else first))
+    }
+  }
+
   var passages = Map<Size, Passage>()
-  for at, start in starts(plays) {
+  for at, start in began {
+    invariant every done in 0..at { passages.has(began[done] else done) }
+    invariant every _, passage in passages { is_ascending_below(passage.positions, at) }
+    invariant every _, passage in passages {
+      passage.is_possession == (began[passage.positions[0]] is not none)
+    }
+
+    invariant every key, passage in passages {
+      every done in passage.positions { (began[done] else done) == key }
+    }
+
+    invariant every key, passage in passages {
+      every done in 0..at {
+        if (began[done] else done) == key { passage.positions.has(done) }
+      }
+    }
+
     empty = Passage { positions: [], is_possession: start is not none }
     passages.get_or_insert(start else at, empty).positions.push(at)
   }
@@ -73,13 +123,13 @@ fn is_rebound_of_technical(plays: [Play], at: Size) -> Bool {
 fn starts(plays: [Play]) -> List<Size?> {
   claim result.size == plays.size
   claim every at in 0..plays.size {
-    if needs_ball(plays[at]) { result[at] is not none }
+    plays[at].action is :rebound or (result[at] is not none) == needs_ball(plays[at])
   }
 
   // A possession is one team's, within one period.
   claim every at in 0..plays.size {
     if result[at] is some(start) {
-      start <= at and same_side_and_period(plays[start], plays[at])
+      start <= at and result[start] == start and same_side_and_period(plays[start], plays[at])
     }
   }
 
@@ -90,11 +140,32 @@ fn starts(plays: [Play]) -> List<Size?> {
     }
   }
 
+  claim every at in 0..plays.size {
+    every from in 0..at {
+      if result[at] is not none and result[from] == result[at] { can_go_on(plays, from, at) }
+    }
+  }
+
   var found = List<Size?>(), start: Size = 0, latest: Size? = none
   for at, play in plays {
     invariant found.size == at
     invariant if latest is some(last) {
       start <= last < at and same_side_and_period(plays[start], plays[last])
+    }
+
+    invariant if latest is some(last) { found[start] == start and found[last] == start }
+    invariant every done in 0..at {
+      if found[done] is some(began) {
+        latest is some(last) and done <= last and began <= done and (done < start or began == start)
+      } else {
+        not needs_ball(plays[done])
+      }
+    }
+
+    invariant if latest is some(last) {
+      every from in 0..last {
+        if found[from] == start { can_go_on(plays, from, last) }
+      }
     }
 
     invariant every miss in 0..at {
@@ -126,10 +197,63 @@ fn starts(plays: [Play]) -> List<Size?> {
   found
 }
 
+// Each position below `size` is in exactly one passage, and a passage's positions are in order.
+pub spec fn is_partition(passages: [Passage], size: Int) -> Bool {
+  are_in_order = every passage in passages { is_ascending_below(passage.positions, size) }
+  cover_all = every at in 0..size {
+    any passage in passages { passage.positions.has(at) }
+  }
+
+  are_in_order and cover_all and every i, one in passages {
+    every j, other in passages {
+      i == j or every at in one.positions { not other.positions.has(at) }
+    }
+  }
+}
+
+pub spec fn is_ascending_below(positions: [Size], size: Int) -> Bool {
+  positions.size > 0 and every i, at in positions {
+    at < size and every j in 0..i { positions[j] < at }
+  }
+}
+
+// A possession has only one team's attempts and rebounds, from one period, and no attempt is
+// outside one.
+pub spec fn has_fitting_plays(plays: [Play], passage: Passage) -> Bool {
+  is_ascending_below(passage.positions, plays.size) and every at in passage.positions {
+    same_side_and_period(plays[passage.positions[0]], plays[at])
+      and (plays[at].action is :rebound or passage.is_possession == needs_ball(plays[at]))
+  }
+}
+
+// A possession can't outlast a turnover or the other team's attempt, and only a free throw at the
+// same stoppage takes it past a score.
+spec fn can_go_on(plays: [Play], from: Int, to: Int) -> Bool {
+  if not (0 <= from < to < plays.size) { return false }
+  play = plays[from]
+  has_bonus = any at in from + 1..to + 1 {
+    plays[at].action is :free_throw(_) and needs_ball(plays[at]) and plays[at].time == play.time
+  }
+
+  play.action is not :turnover
+    and (has_bonus or not is_closing_score(play))
+    and every at in from..to + 1 { plays[at].side == play.side or not needs_ball(plays[at]) }
+}
+
+spec fn is_closing_score(play: Play) -> Bool {
+  match play.action {
+    :shot(shot) => shot.is_made
+    :free_throw(throw) =>
+      throw.is_made and throw.foul is :personal and throw.attempt == throw.attempts
+    else => false
+  }
+}
+
 spec fn same_side_and_period(a: Play, b: Play) -> Bool {
   a.side == b.side and a.time.period == b.time.period
 }
 
+// True of an attempt, which is a shot, a turnover or a free throw that isn't a technical's.
 spec fn needs_ball(play: Play) -> Bool {
   match play.action {
     :shot(_) | :turnover => true
@@ -154,6 +278,11 @@ spec fn leaves_ball_with(side: Side, play: Play) -> Bool {
 // The play at `at` is by the team that missed at `miss`, and nothing between them took the ball.
 spec fn follows_own_miss(plays: [Play], miss: Int, at: Int) -> Bool {
   is_open_miss(plays, miss, at) and at < plays.size and same_side_and_period(plays[miss], plays[at])
+}
+
+// The play at `at` is the next attempt of the team that missed at `miss`, which has kept the ball.
+pub spec fn is_second_chance(plays: [Play], miss: Int, at: Int) -> Bool {
+  follows_own_miss(plays, miss, at) and needs_ball(plays[at])
 }
 
 spec fn is_open_miss(plays: [Play], miss: Int, until: Int) -> Bool {
