@@ -111,12 +111,10 @@ fn role(play: Play, latest: read Play?) -> Role {
 
 // Scorers give a missed technical's rebound to the shooter's team, whoever really gets the ball.
 fn is_rebound_of_technical(plays: [Play], at: Size) -> Bool {
-  previous = plays.get(at - 1) else return false
+  if plays[at].action is not :rebound { return false }
+  previous = plays[..at].last_where(play => not play.changes_players()) else return false
   :free_throw(throw) = previous.action else return false
-  throw.foul is :technical
-    and not throw.is_made
-    and plays[at].action is :rebound
-    and plays[at].side == previous.side
+  throw.foul is :technical and not throw.is_made and plays[at].side == previous.side
 }
 
 // For each play, returns the position at which its possession began, or none if it's outside any.

@@ -66,3 +66,15 @@ test "a missed technical's team rebound doesn't take a loose ball" {
     "1,8:50,A,made,a,2",
   ]) == "0,3,4"
 }
+
+test "a missed technical's rebound takes no loose ball, even after a change of players" {
+  expect possessions_in([
+    "1,9:00,A,miss,a,2",
+    "1,8:58,B,ft_miss,v,1/1 technical",
+    "1,8:58,B,sub,u,z",
+    "1,8:58,A,lineup,,a;b;c;d;f",
+    "1,8:58,B,rebound,,",
+    "1,8:58,A,rebound,,",
+    "1,8:50,A,made,a,2",
+  ]) == "0,5,6"
+}
