@@ -78,12 +78,12 @@ pub fn earned_at(plays: [Play], at: Size) -> Size? {
 // Returns the play that carries a possession's count, which is normally its last.
 fn charged_play(plays: [Play], passage: Passage) -> Size? {
   if not passage.is_possession { return none }
+  last = try passage.positions.last()
 
   // A bonus free throw whose foul is missing mustn't take the possession away from its basket.
-  placed = passage.positions.last_where(at => earned_at(plays, at) is not none)
-  if placed is some(at) and plays[at].action is :shot(shot) and shot.is_made { return at }
-
-  passage.positions.last()
+  placed = passage.positions.last_where(at => earned_at(plays, at) is not none) else last
+  is_basket = plays[placed].action is :shot(shot) and shot.is_made
+  if is_basket and plays[placed].time == plays[last].time { placed } else { last }
 }
 
 // Returns the old module's answers as credits. A group that isn't five known players is unassigned.

@@ -44,3 +44,13 @@ test "a free throw with no foul is unassigned, but a basket keeps its possession
   expect credited([throw]) == "none 1/1"
   expect credited(["1,9:00,A,made,a,2", throw]) == "abcde 2/1, none 1/0"
 }
+
+test "a basket doesn't keep a possession that ends with a later trip whose foul is missing" {
+  expect credited([
+    "1,9:00,A,made,a,2",
+    "1,9:00,A,ft_miss,a,1/1",
+    "1,8:55,A,sub,{each("f", "?")},e",
+    "1,8:50,A,ft_made,a,1/2",
+    "1,8:50,A,ft_made,a,2/2",
+  ]) == "abcde 2/0, none 1/0, none 1/1"
+}
