@@ -42,19 +42,63 @@ spec fn is_due(plays: [Play], courts: [Court], at: Int, lineup: Lineup?) -> Bool
   }
 }
 
+// A possession is counted at just one of its plays, and any other passage at none.
+spec fn is_counted_once(plays: [Play], passage: Passage, credits: [Credit]) -> Bool {
+  opaque
+  if not possessions.is_ascending_below(passage.positions, credits.size) { return false }
+  if not passage.is_possession {
+    return every at in passage.positions { credits[at].tally.possessions == 0 }
+  }
+
+  any charged in passage.positions {
+    can_carry_count(plays, passage, charged) and every at in passage.positions {
+      credits[at].tally.possessions == if at == charged { 1 } else { 0 }
+    }
+  }
+}
+
+// True of a passage's last play, and of a basket if that play is its bonus and has no foul.
+spec fn can_carry_count(plays: [Play], passage: Passage, at: Size) -> Bool {
+  last = passage.positions.last() else return false
+  at == last
+    or (at < last < plays.size
+      and plays[at].action is :shot(shot)
+      and shot.is_made
+      and plays[last].action is :free_throw(_)
+      and plays[last].time == plays[at].time
+      and fouls.is_missing(plays, last))
+}
+
+// No lineup is charged for a miss, or for its offensive rebound, if the team gets to try again.
+spec fn charges_no_second_chance(plays: [Play], credits: [Credit]) -> Bool {
+  credits.size == plays.size and every next in 0..plays.size {
+    every miss in 0..next {
+      if possessions.is_second_chance(plays, miss, next) {
+        every at in miss..next { credits[at].tally.possessions == 0 }
+      }
+    }
+  }
+}
+
 pub fn count(plays: [Play]) -> Count {
   claim credits_all_points(plays, result.credits)
   claim result.courts == court.follow(plays)
   claim every at in 0..plays.size { is_due(plays, result.courts, at, result.credits[at].lineup) }
+  claim result.passages == possessions.divide(plays)
+  claim every passage in result.passages { is_counted_once(plays, passage, result.credits) }
+  claim charges_no_second_chance(plays, result.credits)
 
   courts = court.follow(plays)
   passages = possessions.divide(plays)
-  charged = Set.of(passages.filter_map(passage => charged_play(plays, passage)))
+  charged = charged_plays(plays, passages)
 
   var credits = List<Credit>()
   for at, play in plays {
     invariant credits_all_points(plays[..at], credits)
     invariant every done in 0..at { is_due(plays, courts, done, credits[done].lineup) }
+    invariant every done in 0..at {
+      credits[done].tally.possessions == if charged.has(done) { 1 } else { 0 }
+    }
 
     lineup = if earned_at(plays, at) is some(moment) {
       courts[moment].rated_lineup(play.side)
@@ -66,6 +110,11 @@ pub fn count(plays: [Play]) -> Count {
     credits.push(Credit { side: play.side, lineup, tally })
   }
 
+  prove every passage in passages { is_counted_once(plays, passage, credits) } by {
+    one_charge_is_one_count(plays, passage, credits, charged_play(plays, passage))
+  }
+
+  proof second_chances_are_free(plays, passages, credits)
   Count { courts, passages, credits }
 }
 
@@ -75,8 +124,39 @@ pub fn earned_at(plays: [Play], at: Size) -> Size? {
   if plays[at].action is :free_throw(_) { fouls.find(plays, at) } else { at }
 }
 
+fn charged_plays(plays: [Play], passages: [Passage]) -> Set<Size> {
+  proved require possessions.is_partition(passages, plays.size)
+  claim every passage in passages {
+    charged_play(plays, passage) returns _
+      and every at in passage.positions { result.has(at) == (charged_play(plays, passage) == at) }
+  }
+
+  var charged = Set<Size>()
+  for index, passage in passages {
+    invariant every later in index..passages.size {
+      every at in passages[later].positions { not charged.has(at) }
+    }
+
+    invariant every done in 0..index {
+      charged_play(plays, passages[done]) returns _ and every at in passages[done].positions {
+        charged.has(at) == (charged_play(plays, passages[done]) == at)
+      }
+    }
+
+    if charged_play(plays, passage) is some(at) { charged.add(at) }
+  }
+
+  charged
+}
+
 // Returns the play that carries a possession's count, which is normally its last.
 fn charged_play(plays: [Play], passage: Passage) -> Size? {
+  proved require possessions.is_ascending_below(passage.positions, plays.size)
+  claim (result is not none) == passage.is_possession
+  claim if result is some(at) {
+    passage.positions.has(at) and can_carry_count(plays, passage, at)
+  }
+
   if not passage.is_possession { return none }
   last = try passage.positions.last()
 
@@ -95,4 +175,39 @@ pub fn from_estimates(plays: [Play], estimates: [Estimate]) -> List<Credit> {
     tally = Tally { points: estimate.points, possessions: Possessions.units(estimate.hundredths) }
     Credit { side: plays[at].side, lineup: Lineup.from_players(estimate.players), tally }
   })
+}
+
+proof fn one_charge_is_one_count(
+  plays: [Play],
+  passage: Passage,
+  credits: [Credit],
+  chosen: Size?,
+) {
+  require possessions.is_ascending_below(passage.positions, credits.size)
+  require (chosen is not none) == passage.is_possession
+  require if chosen is some(at) {
+    passage.positions.has(at) and can_carry_count(plays, passage, at)
+  }
+
+  require every at in passage.positions {
+    credits[at].tally.possessions == if chosen == at { 1 } else { 0 }
+  }
+
+  claim is_counted_once(plays, passage, credits)
+}
+
+proof fn second_chances_are_free(plays: [Play], passages: [Passage], credits: [Credit]) {
+  require credits.size == plays.size, possessions.is_partition(passages, plays.size)
+  require possessions.joins_second_chances(plays, passages)
+  require every passage in passages { is_counted_once(plays, passage, credits) }
+  claim charges_no_second_chance(plays, credits)
+
+  // A play that's charged is a basket or the last of its possession.
+  prove every passage in passages {
+    every at in passage.positions {
+      is_basket = plays[at].action is :shot(shot) and shot.is_made
+      is_last = every other in passage.positions { other <= at }
+      credits[at].tally.possessions == 0 or (passage.is_possession and (is_basket or is_last))
+    }
+  }
 }

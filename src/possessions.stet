@@ -9,15 +9,7 @@ pub data Passage { positions: List<Size>, is_possession: Bool }
 pub fn divide(plays: [Play]) -> List<Passage> {
   claim is_partition(result, plays.size)
   claim every passage in result { has_fitting_plays(plays, passage) }
-
-  // A miss is in one possession with the team's next attempt, if it has kept the ball until then.
-  claim every passage in result {
-    every miss in passage.positions {
-      every at in miss..plays.size {
-        if is_second_chance(plays, miss, at) { passage.positions.has(at) }
-      }
-    }
-  }
+  claim joins_second_chances(plays, result)
 
   // Two turns with the ball are never taken for one.
   claim every passage in result {
@@ -221,6 +213,21 @@ pub spec fn has_fitting_plays(plays: [Play], passage: Passage) -> Bool {
   is_ascending_below(passage.positions, plays.size) and every at in passage.positions {
     same_side_and_period(plays[passage.positions[0]], plays[at])
       and (plays[at].action is :rebound or passage.is_possession == needs_ball(plays[at]))
+  }
+}
+
+// A miss and its offensive rebound are in one possession with the team's next attempt.
+pub spec fn joins_second_chances(plays: [Play], passages: [Passage]) -> Bool {
+  every next in 0..plays.size {
+    every miss in 0..next {
+      if is_second_chance(plays, miss, next) {
+        every passage in passages {
+          every at in passage.positions {
+            if passage.is_possession and miss <= at < next { passage.positions.has(next) }
+          }
+        }
+      }
+    }
   }
 }
 
