@@ -21,6 +21,10 @@ pub fn Tally.minus(self, other: Tally) -> Tally {
 // What one play adds to a lineup. With no lineup, it's unassigned.
 pub data Credit { side: Side, lineup: Lineup?, tally: Tally }
 
+pub spec fn Credit.tally_for(self, side: Side, lineup: Lineup?) -> Tally {
+  if @side == side and @lineup == lineup { @tally } else { Tally { points: 0, possessions: 0 } }
+}
+
 // A game as the new rules see it, with a court and a credit for each play.
 pub data Count { courts: List<Court>, passages: List<Passage>, credits: List<Credit> }
 
@@ -169,6 +173,13 @@ fn charged_play(plays: [Play], passage: Passage) -> Size? {
 // Returns the old module's answers as credits. A group that isn't five known players is unassigned.
 pub fn from_estimates(plays: [Play], estimates: [Estimate]) -> List<Credit> {
   require estimates.size == plays.size
+  claim result.size == plays.size
+  claim every at, given in result {
+    given.side == plays[at].side
+      and given.lineup == Lineup.from_players(estimates[at].players)
+      and given.tally.points == estimates[at].points
+      and given.tally.possessions.units == estimates[at].hundredths
+  }
 
   List.filled_by(plays.size, at => {
     estimate = estimates[at]

@@ -12,12 +12,34 @@ spec fn Ledger.points(self) -> Int {
   @lineups.values().sum(tally => tally.points) + @unassigned.points
 }
 
-pub fn Ledger.tally(self, lineup: Lineup) -> Tally { @lineups.get(lineup) else Tally {} }
+spec fn Ledger.row(self, lineup: Lineup?) -> Tally {
+  if lineup is some(five) { @lineups.get(five) else Tally {} } else { @unassigned }
+}
+
+// Each lineup has gained just the points and possessions that this side's credits give it, and the
+// credits with no lineup have gone to `unassigned`.
+pub spec fn Ledger.has_gained(self, before: Ledger, credits: [Credit], side: Side) -> Bool {
+  every lineup: Lineup? {
+    points = credits.sum(given => given.tally_for(side, lineup).points)
+    units = credits.sum(given => given.tally_for(side, lineup).possessions.units)
+    @row(lineup).points == before.row(lineup).points + points
+      and @row(lineup).possessions.units == before.row(lineup).possessions.units + units
+  }
+}
+
+pub fn Ledger.tally(self, lineup: Lineup) -> Tally {
+  claim result == @row(lineup)
+
+  @lineups.get(lineup) else Tally {}
+}
 
 fn Ledger.add(edit self, given: Credit) {
   claim @points() == (old self).points() + given.tally.points
-  claim every lineup: Lineup {
-    if given.lineup != lineup { @tally(lineup) == (old self).tally(lineup) }
+  claim every lineup: Lineup? {
+    before = (old self).row(lineup)
+    gain = given.tally_for(given.side, lineup)
+    @row(lineup).points == before.points + gain.points
+      and @row(lineup).possessions.units == before.possessions.units + gain.possessions.units
   }
 
   if given.tally == Tally {} { return }
@@ -50,14 +72,20 @@ pub fn TeamRecord.add_game(
   proved require credits_all_points(game.plays, counted)
   proved require game.points_scored(side) == game.team(side).final_score
   claim @score == old @score + game.team(side).final_score
+  claim @games == old @games + 1
+  claim @counted.has_gained(old @counted, counted, side)
+  claim @estimated.has_gained(old @estimated, estimated, side)
 
   for at, given in counted {
+    invariant @counted.has_gained(old @counted, counted[..at], side)
     invariant @counted.points() == @score + game.plays[..at].sum(play => play.points_for(side))
 
     if given.side == side { @counted.add(given) }
   }
 
-  for given in estimated {
+  for at, given in estimated {
+    invariant @estimated.has_gained(old @estimated, estimated[..at], side)
+
     if given.side == side { @estimated.add(given) }
   }
 
@@ -71,6 +99,14 @@ pub type Rating = Decimal(3)
 // Returns none if there are no possessions. The formula can even give fewer than none, to a lineup
 // that only rebounds another's miss.
 pub fn rating(tally: Tally) -> Rating? {
+  claim (result is none) == (tally.possessions <= 0)
+
+  // It's the nearest thousandth, and the even one of two that are equally near.
+  claim if result is some(rated) {
+    error = 2 * (rated.units * tally.possessions.units - tally.points * 100_000).abs()
+    error < tally.possessions.units or (error == tally.possessions.units and rated.units % 2 == 0)
+  }
+
   if tally.possessions <= 0 { return none }
   Rating.from_ratio(tally.points * 100, tally.possessions.units, :half_even)
     else panic("a log's points are too few to overflow a rating")
