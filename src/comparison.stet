@@ -1,5 +1,6 @@
 // Puts games through the old and the new rules, and collects what the report needs.
 import ./changes { Change }
+import ./court
 import ./credit
 import ./games { Game, Side, Team }
 import ./old_module { Estimate, GameLog }
@@ -26,8 +27,33 @@ pub fn of_log(log: GameLog) -> Comparison {
   compared
 }
 
+spec fn Comparison.record(self, team: Text) -> TeamRecord { @teams.get(team) else TeamRecord.new() }
+
 fn Comparison.add_game(edit self, game: Game, estimates: [Estimate]) {
   claim succeeds == every side: Side { game.points_scored(side) == game.team(side).final_score }
+  claim if fails { identical(self, old self) }
+  claim if succeeds and game.first.name != game.second.name {
+    counted = credit.count(game.plays).credits
+    estimated = credit.from_estimates(game.plays, estimates)
+    every side: Side {
+      before = (old self).record(game.team(side).name)
+      after = @record(game.team(side).name)
+      after.score == before.score + game.team(side).final_score
+        and after.counted.has_gained(before.counted, counted, side)
+        and after.estimated.has_gained(before.estimated, estimated, side)
+    }
+  }
+
+  claim every name: Text {
+    name == game.first.name
+      or name == game.second.name
+      or identical(@teams.get(name), (old @teams).get(name))
+  }
+
+  claim (old @stretches).is_prefix_of(@stretches)
+  claim if succeeds and game.has_rising_lines() {
+    stretches.are_reported(game, court.follow(game.plays), @stretches[(old @stretches).size..])
+  }
 
   check_score(game, :first)
   check_score(game, :second)

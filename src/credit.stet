@@ -10,6 +10,13 @@ pub type Possessions = Decimal(2)
 
 pub data Tally { points: Int = 0, possessions: Possessions = 0 }
 
+// This lets one claim cover both of a Tally's numbers.
+pub type Measure = points | possessions
+
+pub spec fn Tally.amount(self, measure: Measure) -> Int {
+  if measure is :points { @points } else { @possessions.units }
+}
+
 pub fn Tally.plus(self, other: Tally) -> Tally {
   Tally { points: @points + other.points, possessions: @possessions + other.possessions }
 }
@@ -21,8 +28,12 @@ pub fn Tally.minus(self, other: Tally) -> Tally {
 // What one play adds to a lineup. With no lineup, it's unassigned.
 pub data Credit { side: Side, lineup: Lineup?, tally: Tally }
 
-pub spec fn Credit.tally_for(self, side: Side, lineup: Lineup?) -> Tally {
-  if @side == side and @lineup == lineup { @tally } else { Tally { points: 0, possessions: 0 } }
+pub spec fn Credit.amount_for(self, side: Side, lineup: Lineup?, measure: Measure) -> Int {
+  if @side == side and @lineup == lineup { @tally.amount(measure) } else { 0 }
+}
+
+pub spec fn total(credits: [Credit], side: Side, lineup: Lineup?, measure: Measure) -> Int {
+  credits.sum(given => given.amount_for(side, lineup, measure))
 }
 
 // A game as the new rules see it, with a court and a credit for each play.

@@ -32,6 +32,13 @@ pub fn Game.team(self, side: Side) -> read Team {
   if side is :first { @first } else { @second }
 }
 
+// The reader keeps the log's order.
+pub spec fn Game.has_rising_lines(self) -> Bool {
+  every at, play in @plays {
+    every earlier in 0..at { @plays[earlier].line < play.line }
+  }
+}
+
 pub fn Play.points(self) -> Points {
   match @action {
     :shot(shot) if shot.is_made => shot.value

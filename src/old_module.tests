@@ -44,6 +44,11 @@ test "a damaged log is read or refused, and never crashes" (position: u16, new_b
   if new_byte is some(byte) { csv[at] = byte } else { csv.truncate(at) }
   log = GameLog.parse(csv) catch InvalidLog(_) { return }
   for index in 0..log.game_count() {
-    expect log.estimates(index).size == log.game(index).plays.size
+    game = log.game(index)
+    expect log.estimates(index).size == game.plays.size
+
+    // The claims about a comparison rely on these.
+    expect game.first.name != game.second.name
+    for next in 1..game.plays.size { expect game.plays[next - 1].line < game.plays[next].line }
   }
 }

@@ -1,6 +1,6 @@
 // Adds up each team's credits, by lineup, over any number of games.
 import ./court { Lineup }
-import ./credit { Credit, Tally, credits_all_points }
+import ./credit { Credit, Measure, Tally, credits_all_points }
 import ./games { Game, Side }
 
 pub type Ledger {
@@ -20,10 +20,10 @@ spec fn Ledger.row(self, lineup: Lineup?) -> Tally {
 // credits with no lineup have gone to `unassigned`.
 pub spec fn Ledger.has_gained(self, before: Ledger, credits: [Credit], side: Side) -> Bool {
   every lineup: Lineup? {
-    points = credits.sum(given => given.tally_for(side, lineup).points)
-    units = credits.sum(given => given.tally_for(side, lineup).possessions.units)
-    @row(lineup).points == before.row(lineup).points + points
-      and @row(lineup).possessions.units == before.row(lineup).possessions.units + units
+    every measure: Measure {
+      gain = credit.total(credits, side, lineup, measure)
+      @row(lineup).amount(measure) == before.row(lineup).amount(measure) + gain
+    }
   }
 }
 
@@ -36,10 +36,10 @@ pub fn Ledger.tally(self, lineup: Lineup) -> Tally {
 fn Ledger.add(edit self, given: Credit) {
   claim @points() == (old self).points() + given.tally.points
   claim every lineup: Lineup? {
-    before = (old self).row(lineup)
-    gain = given.tally_for(given.side, lineup)
-    @row(lineup).points == before.points + gain.points
-      and @row(lineup).possessions.units == before.possessions.units + gain.possessions.units
+    every measure: Measure {
+      gain = given.amount_for(given.side, lineup, measure)
+      @row(lineup).amount(measure) == (old self).row(lineup).amount(measure) + gain
+    }
   }
 
   if given.tally == Tally {} { return }

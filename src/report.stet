@@ -10,6 +10,8 @@ import ./ratings { Rating, TeamRecord }
 import ./stretches { Problem, Stretch }
 
 pub fn render(compared: Comparison) -> Text {
+  claim every stretch in compared.stretches { result.contains(stretch_text(stretch)) }
+
   var out = "RATINGS, in points per possession\n"
   for name, team in compared.teams {
     out.add(

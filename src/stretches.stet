@@ -12,10 +12,19 @@ fn is_played_on(plays: [Play], at: Size) -> Bool {
   at + 1 == plays.size or plays[at + 1].time != plays[at].time
 }
 
+// The court at this position has a play made on it, or stands while the clock runs or the game
+// ends.
+spec fn is_in_use(plays: [Play], at: Int) -> Bool {
+  play = plays.get(at) else return false
+  next = plays.get(at + 1) else return true
+  play.action is :shot(_) | :free_throw(_) | :rebound | :turnover | :foul(_)
+    or next.time != play.time
+}
+
 fn spans(plays: [Play], courts: [Court]) -> List<Span> {
   require courts.size == plays.size
   claim every at in 0..plays.size {
-    if not courts[at].is_five_a_side() and is_played_on(plays, at) {
+    if not courts[at].is_five_a_side() and is_in_use(plays, at) {
       any span in result { span.start <= at < span.end }
     }
   }
@@ -24,14 +33,21 @@ fn spans(plays: [Play], courts: [Court]) -> List<Span> {
     span.end <= plays.size and every at in span.start..span.end { not courts[at].is_five_a_side() }
   }
 
+  claim every span in result { is_in_use(plays, span.start) }
+  claim every span in result { span.end >= plays.size or courts[span.end].is_five_a_side() }
+  claim every i in 1..result.size { result[i - 1].end < result[i].start }
+
   var found = List<Span>(), start: Size? = none
   for at, on_court in courts {
     invariant if start is some(open) {
-      open < at and every done in open..at { not courts[done].is_five_a_side() }
+      open < at
+        and is_in_use(plays, open)
+        and every done in open..at { not courts[done].is_five_a_side() }
     }
 
+    invariant every span in found { span.end < (start else at) }
     invariant every done in 0..(start else at) {
-      if not courts[done].is_five_a_side() and is_played_on(plays, done) {
+      if not courts[done].is_five_a_side() and is_in_use(plays, done) {
         any span in found { span.start <= done < span.end }
       }
     }
@@ -57,6 +73,8 @@ pub type Problem =
   | impossible_substitution(line: Size)
 
 fn problem_with(floor: Floor) -> Problem? {
+  claim (result is none) == (floor is :listed(players) and court.are_five_known(players))
+
   if floor.lineup() is not none { return none }
   match floor {
     :unlisted => :no_lineup
@@ -73,7 +91,26 @@ pub data TeamStretch { team: Text, problems: List<Problem>, points: Int }
 // `until` is the play that ends the stretch, or none if the game ends first.
 pub data Stretch { game: Text, from: Play, until: Play?, teams: List<TeamStretch> }
 
+// This is how a reader of the report tells what a stretch has in it.
+spec fn Stretch.covers(self, play: Play) -> Bool {
+  @from.line <= play.line and (@until is none or (@until is some(end) and play.line < end.line))
+}
+
+// The stretches cover each court that's in use without five a side, and no court that has five.
+pub spec fn are_reported(game: Game, courts: [Court], reported: [Stretch]) -> Bool {
+  courts.size == game.plays.size and every at, play in game.plays {
+    is_covered = any stretch in reported { stretch.game == game.name and stretch.covers(play) }
+    if courts[at].is_five_a_side() {
+      not is_covered
+    } else {
+      is_covered or not is_in_use(game.plays, at)
+    }
+  }
+}
+
 pub fn find(game: Game, courts: [Court]) -> List<Stretch> {
+  claim if game.has_rising_lines() { are_reported(game, courts, result) }
+
   spans(game.plays, courts).map(span => Stretch {
     game: game.name,
     from: game.plays[span.start],

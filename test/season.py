@@ -19,7 +19,7 @@ def run(*command):
 log = run(os.environ["PROGRAM"], "invent", "--games", "1230")
 Path("season.csv").write_text(log)
 report = run(os.environ["PROGRAM"], "compare", "season.csv")
-ratings, _, changes = re.split(r"\n(?:STRETCHES|PLAYS) .*\n", report)
+ratings, stretches, changes = re.split(r"\n(?:STRETCHES|PLAYS) .*\n", report)
 
 credited, old_ratings, differences = Counter(), {}, Counter()
 for table in ratings.split("\n\n")[1:]:
@@ -41,6 +41,29 @@ assert finals and credited == finals, f"credited {credited}, but the final score
 old_rows = [row.split("\t") for row in run(sys.executable, OLD_MODULE, "season.csv").splitlines()]
 expected = {(team, lineup): numbers for team, lineup, *numbers in old_rows if "?" not in lineup}
 assert old_ratings == expected, "the old ratings aren't those of the old module run by itself"
+
+# An invented game lacks five a side only from a `?` coming on until that player is gone.
+unknown_lines, played_lines, final_lines, on_court = set(), set(), {}, {}
+for line, row in enumerate(log.splitlines()[1:], start=2):
+    game, _, _, team, event, player, detail = row.split(",")
+    if event == "lineup":
+        on_court[team] = detail.split(";")
+    elif event == "sub":
+        on_court[team].remove(detail if detail in on_court[team] else "?")
+        on_court[team].append(player)
+    elif event != "final":
+        played_lines.add((game, line))
+        if any("?" in players for players in on_court.values()):
+            unknown_lines.add((game, line))
+    else:
+        final_lines[game] = line
+
+reported_lines = []
+headings = re.findall(r"(?m)^(\S+), from .*?\(line (\d+)\) to (?:the end|.*\(line (\d+))", stretches)
+for game, start, end in headings:
+    reported_lines += [(game, line) for line in range(int(start), int(end or final_lines[game]))]
+reported_plays = sorted(place for place in reported_lines if place in played_lines)
+assert unknown_lines and reported_plays == sorted(unknown_lines), "the stretches don't have the plays with a `?`"
 
 explained = Counter()
 for change in changes.strip().split("\n\n"):
