@@ -16,8 +16,17 @@ table Club | title: Str | roster: Str {
 
 pub data Earned { points: Int = 0, possessions: Int = 0 }
 
-// `truth` is by team and sorted players, with no players for what should be unassigned.
-pub data Invented { rows: Text = "", truth: Map<(Text, List<Text>), Earned> = Map() }
+// A team and its sorted players, with no players for what should be unassigned.
+pub type Group = (Text, List<Text>)
+
+pub data Invented {
+  rows: Text = "",
+  truth: Map<Group, Earned> = Map(),
+  points_without_foul: Map<Text, Int> = Map(),
+}
+
+// How an attempt to score ended. After a flagrant foul, the ball is kept.
+type Ending = handed_over | missed | kept
 
 // The first five players are on court. `unseen` is one of them whose name the scorer didn't catch.
 data Squad { club: Club, players: List<Text>, unseen: Text? = none, score: Int = 0 }
@@ -26,15 +35,24 @@ data Simulation {
   rng: random.Rng,
   name: Text,
   squads: List<Squad>,
+  oddity: F64,
   period: Int = 1,
   seconds_left: Int = 0,
+  has_foul_at_stoppage: Bool = false,
   played: Invented = Invented {},
 }
 
-// The same seed and number always give the same game.
-pub fn game(seed: Int, number: Int) -> Invented {
+// The same seed and number always give the same game. `oddity` is the chance of each unusual play
+// or slip of the scorer's, wherever one could happen.
+pub fn game(seed: Int, number: Int, oddity: F64 = 0.0) -> Invented {
   squads = Club.all.map(club => Squad { club, players: club.roster.words().map(word => "{word}") })
-  var simulation = Simulation { rng: random.stream(seed, number), name: "game-{number}", squads }
+  var simulation = Simulation {
+    rng: random.stream(seed, number),
+    name: "game-{number}",
+    squads,
+    oddity,
+  }
+
   simulation.play_game()
   simulation.played
 }
@@ -70,87 +88,149 @@ fn Simulation.play_period(edit self, period: Int) {
 // Plays one attempt to score, and returns true if the same possession goes on.
 fn Simulation.attack(edit self, club: Club) -> Bool {
   @seconds_left = max(@seconds_left - @rng.between(4, 22), 0)
+  @has_foul_at_stoppage = false
   if @rng.chance(0.08) { @stop_play(club) }
+  if @is_odd() { @technical() }
 
-  // This is taken now, before any substitution between free throws.
-  lineup = @lineup(club)
   player = @someone(club)
-  (points, is_miss) = match @rng.below(100) {
-    0..=12 => {
-      @write(club, "turnover,{player},")
-      (0, false)
-    }
-    13..=22 => @free_throws(club, player, 2, "personal")
+  (lineup, ending) = match @rng.below(100) {
+    0..=12 => @turn_over(club, player)
+    13..=22 => @draw_foul(club, player, if @is_odd() { 3 } else { 2 })
     else => @shoot(club, player)
   }
 
-  goes_on = is_miss and @seconds_left > 0 and @rebound(club) == club
-  @record(lineup, Earned { points, possessions: if goes_on { 0 } else { 1 } })
+  if ending is :missed and @seconds_left == 0 and @is_odd() {
+    // Nobody can use a rebound at the buzzer, but the offense's is still its last play.
+    last = if @dead_ball_rebound() == club { @lineup(club) } else { lineup }
+    @record(last, Earned { possessions: 1 })
+    return false
+  }
+
+  goes_on =
+    @seconds_left > 0 and (ending is :kept or (ending is :missed and @rebound(club) == club))
+  if not goes_on { @record(lineup, Earned { possessions: 1 }) }
   goes_on
 }
+
+// This draws no number for an ordinary game, so that a new oddity doesn't change a seed's games.
+fn Simulation.is_odd(edit self) -> Bool { @oddity > 0.0 and @rng.chance(@oddity) }
 
 // A foul that doesn't change who has the ball.
 fn Simulation.stop_play(edit self, offense: Club) {
   if @rng.chance(0.05) {
-    club = Club.all[@rng.below(2)]
-    lineup = @lineup(club)
-    (points, _) = @free_throws(club, @someone(club), 1, "technical")
-    @record(lineup, Earned { points })
+    @technical()
   } else {
     @foul(offense.opponent(), "personal")
     for club in Club.all { @substitute(club) }
   }
 }
 
-// Returns the points, and whether the last shot missed.
-fn Simulation.shoot(edit self, club: Club, player: Str) -> (Int, Bool) {
+fn Simulation.technical(edit self) {
+  club = Club.all[@rng.below(2)]
+  (_, is_made) = @free_throws(club, @someone(club), 1, "technical")
+  if not is_made and @is_odd() {
+    if @rng.chance(0.5) { @substitute(club) }
+    @write(club, "rebound,,")
+  }
+}
+
+// This and the next two return who is charged if the possession ends here, and how the attempt
+// ended.
+fn Simulation.turn_over(edit self, club: Club, player: Str) -> (Group, Ending) {
+  lineup = @lineup(club)
+  @write(club, "turnover,{player},")
+
+  // It may be a flagrant foul, whose free throws begin the other team's possession.
+  if @seconds_left > 0 and @is_odd() {
+    _ = @flagrant(club.opponent(), @someone(club.opponent()), 2)
+  }
+
+  (lineup, :handed_over)
+}
+
+fn Simulation.shoot(edit self, club: Club, player: Str) -> (Group, Ending) {
+  lineup = @lineup(club)
   value = if @rng.chance(0.35) { 3 } else { 2 }
   is_made = @rng.chance(if value == 3 { 0.35 } else { 0.5 })
   @write(club, "{if is_made { "made" } else { "miss" }},{player},{value}")
-  if not is_made { return (0, true) }
+  if not is_made { return (lineup, :missed) }
 
   @squads[Int(club)].score += value
-  if not @rng.chance(0.06) { return (value, false) }
+  @record(lineup, Earned { points: value })
+  if not (@rng.chance(0.06) or @is_odd()) { return (lineup, :handed_over) }
 
-  (bonus, is_miss) = @free_throws(club, player, 1, "personal")
-  (value + bonus, is_miss)
+  (_, ending) = @draw_foul(club, player, 1)
+  (lineup, ending)
 }
 
-// Plays a foul and its free throws. Returns the points, and whether the last one missed.
+fn Simulation.draw_foul(edit self, club: Club, player: Str, attempts: Int) -> (Group, Ending) {
+  if @is_odd() { return (@flagrant(club, player, attempts), :kept) }
+  (lineup, is_made) = @free_throws(club, player, attempts, "personal")
+  (lineup, if is_made { :handed_over } else { :missed })
+}
+
+fn Simulation.flagrant(edit self, club: Club, player: Str, attempts: Int) -> Group {
+  (lineup, is_made) = @free_throws(club, player, attempts, "flagrant")
+  if not is_made and @is_odd() { _ = @dead_ball_rebound() }
+  lineup
+}
+
+// Plays a foul and its free throws. Returns who they count for, and whether the last one was made.
 fn Simulation.free_throws(
   edit self,
   club: Club,
   player: Str,
   attempts: Int,
   kind: Str,
-) -> (Int, Bool) {
-  @foul(club.opponent(), kind)
+) -> (Group, Bool) {
+  // If the stoppage had another foul in the log, no reader could tell that this one was missing.
+  is_logged = @has_foul_at_stoppage or not @is_odd()
+  if is_logged { @foul(club.opponent(), kind) }
+
+  // This is taken now, before any substitution between free throws.
+  lineup: Group = if is_logged { @lineup(club) } else { (club.title, []) }
   var points = 0, is_made = false
   for attempt in 1..=attempts {
     for either in Club.all {
-      if attempt == attempts and @rng.chance(0.3) { @substitute(either, shooter: player) }
+      if (attempt == attempts or @is_odd()) and @rng.chance(0.3) {
+        @substitute(either, shooter: player)
+      }
     }
 
     is_made = @rng.chance(0.76)
     if is_made { points += 1 }
     event = if is_made { "ft_made" } else { "ft_miss" }
     @write(club, "{event},{player},{attempt}/{attempts} {kind}")
+    if not is_made and attempt < attempts and @is_odd() { _ = @dead_ball_rebound() }
   }
 
   @squads[Int(club)].score += points
-  (points, not is_made)
+  @record(lineup, Earned { points })
+  if not is_logged {
+    @played.points_without_foul.get_or_insert(club.title, 0) += points
+  }
+
+  (lineup, is_made)
 }
 
 // Returns the club that gets the ball.
 fn Simulation.rebound(edit self, offense: Club) -> Club {
   club = if @rng.chance(0.27) { offense } else { offense.opponent() }
   player: Text = if @rng.chance(0.1) { "" } else { @someone(club) }
-  @write(club, "rebound,{player},")
+  if not @is_odd() { @write(club, "rebound,{player},") }
+  club
+}
+
+// Returns the club that the scorer gives it to, which doesn't get the ball by it.
+fn Simulation.dead_ball_rebound(edit self) -> Club {
+  club = Club.all[@rng.below(2)]
+  @write(club, "rebound,,")
   club
 }
 
 fn Simulation.foul(edit self, club: Club, kind: Str) {
   @write(club, "foul,{@someone(club)},{kind}")
+  @has_foul_at_stoppage = true
 }
 
 fn Simulation.substitute(edit self, club: Club, shooter: Str = "") {
@@ -161,7 +241,7 @@ fn Simulation.substitute(edit self, club: Club, shooter: Str = "") {
 
   squad.players.swap(place, @rng.between(5, squad.players.size - 1))
   if squad.unseen == leaving { squad.unseen = none }
-  is_unseen = squad.unseen is none and @rng.chance(0.01)
+  is_unseen = squad.unseen is none and @rng.chance(0.01 + @oddity / 10.0)
   if is_unseen { squad.unseen = squad.players[place] }
   entering: Text = if is_unseen { "?" } else { squad.players[place] }
   @write(club, "sub,{entering},{leaving}")
@@ -169,12 +249,12 @@ fn Simulation.substitute(edit self, club: Club, shooter: Str = "") {
 
 fn Simulation.someone(edit self, club: Club) -> Text { @squads[Int(club)].players[@rng.below(5)] }
 
-fn Simulation.lineup(self, club: Club) -> (Text, List<Text>) {
+fn Simulation.lineup(self, club: Club) -> Group {
   if @squads.any(squad => squad.unseen is not none) { return (club.title, []) }
   (club.title, @squads[Int(club)].players[..5].sorted())
 }
 
-fn Simulation.record(edit self, lineup: (Text, List<Text>), earned: Earned) {
+fn Simulation.record(edit self, lineup: Group, earned: Earned) {
   if earned == Earned {} { return }
   edit total = @played.truth.get_or_insert(lineup, Earned {})
   total.points += earned.points
