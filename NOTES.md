@@ -21,8 +21,9 @@
 - Names are compared exactly, apart from the spaces around them.
 - If a stoppage has several fouls of one kind, a trip to the line takes the latest unused personal foul, or the earliest unused technical or flagrant one. A trip with none left shares the foul of the trip before it.
 - A rebound is ignored unless it follows a missed shot or a personal foul's missed last free throw. So is the shooting team's rebound of a missed technical, even if players change in between. A defensive rebound at 0:00 begins no possession.
+- A second trip to the line at the same stoppage continues the possession, even after a made last free throw.
 - A team that misses and then plays again, with no rebound logged, has kept its possession.
 - A possession that ends with a free throw whose foul is missing is unassigned too, unless that was a basket's bonus.
 - A lineup with no possessions, or a negative estimate, has no rating. Ratings round half to even, and Change is the difference of the two as shown.
-- Teams are listed in the log's order, and lineups by most counted possessions. A lineup with nothing credited either way isn't listed.
+- Teams are listed in the log's order, and lineups by most counted possessions and then by their players' names. A lineup with nothing credited either way isn't listed.
 - A gap that opens and closes between `lineup` or `sub` rows, with the clock stopped and nothing played, isn't a stretch.

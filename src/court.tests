@@ -11,6 +11,11 @@ test "the same five are one lineup, in whatever order they came on" {
   expect lineup_after(["1,9:00,B,sub,u,z", "2,9:00,A,miss,a,2"], :second) == "uvwxy"
 }
 
+test "names are compared exactly, apart from the spaces around them" {
+  expect lineup_after(["1,9:00,A,lineup,,a ; A;b;c;d", "1,9:00,A,sub, f , d "]) == "Aabcf"
+  expect lineup_after(["1,9:00,A,sub,f,E"]) == "none"
+}
+
 test "neither side is rated unless both have exactly five known players" {
   players = each("", "a;b;c;d", "a;b;c;d;e;f", "a;b;c;d;?", "a;b;c;d;e;?", "a;a;b;c;d")
   expect lineup_after(["1,9:00,{each("A", "B")},lineup,,{players}"], each(Side.all)) == "none"

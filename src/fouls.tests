@@ -32,10 +32,32 @@ test "a new foul doesn't take over a trip that has begun" {
   ]) == [0, 0, 2]
 }
 
-test "technical fouls are shot in order" {
-  foul = "B,foul,v,technical"
-  throw = "A,ft_made,a,1/1 technical"
+test "technical and flagrant fouls are shot in order" {
+  kind = each("technical", "flagrant")
+  foul = "B,foul,v,{kind}"
+  throw = "A,ft_made,a,1/1 {kind}"
   expect fouls_in([foul, "A,sub,f,e", foul, throw, throw]) == [0, 2]
+}
+
+test "a second trip takes the personal foul that's still unused" {
+  throw = "A,ft_made,a,1/1"
+  expect fouls_in(["B,foul,v,", "B,foul,w,", throw, throw]) == [1, 0]
+}
+
+test "a trip with no foul left shares the foul of the trip before it" {
+  kind = each("personal", "technical", "flagrant")
+  foul = "B,foul,v,{kind}"
+  throw = "A,ft_made,a,1/1 {kind}"
+  expect fouls_in([foul, throw, "A,sub,f,e", "A,ft_miss,a,1/2 {kind}", "A,ft_made,a,2/2 {kind}"])
+    == [0, 0, 0]
+
+  expected: List<Int?> = if kind == "personal" { [1, 0, 0] } else { [0, 1, 1] }
+  expect fouls_in([foul, foul, throw, throw, throw]) == expected
+}
+
+test "a trip doesn't share a foul from an earlier stoppage" {
+  plays = plays_of(["1,5:00,B,foul,v,", "1,5:00,A,ft_miss,a,1/1", "1,4:59,A,ft_made,a,1/1"])
+  expect find(plays, 3) == 2 and find(plays, 4) is none
 }
 
 test "a trip whose first shot wasn't logged still finds its foul" {

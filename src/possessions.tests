@@ -18,6 +18,19 @@ test "an offensive rebound continues the possession" {
   expect possessions_in([miss, "1,8:58,A,rebound,{each("b", "")},", "1,8:50,A,made,b,2"]) == "0,1,2"
 }
 
+test "with no rebound logged, the next play shows who got the ball" {
+  miss = "1,9:00,A,{each("miss,a,2", "ft_miss,a,3/3")}"
+  expect possessions_in([miss, "1,8:50,A,made,b,2"]) == "0,1"
+  expect possessions_in([miss, "1,8:50,B,made,v,2"]) == "0 1"
+}
+
+test "two trips at one stoppage are one possession" {
+  expect possessions_in([
+    "1,9:00,A,ft_made,a,2/2",
+    "1,9:00,A,ft_made,a,1/2 {each("personal", "flagrant")}",
+  ]) == "0,1"
+}
+
 test "a basket and its bonus free throw are one possession" {
   expect possessions_in([
     "1,9:00,A,made,a,2", "1,9:00,B,foul,v,", "1,9:00,A,ft_miss,a,1/1", "1,8:58,A,rebound,b,",

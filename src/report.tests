@@ -1,4 +1,4 @@
-import ./helpers { compared, log_of }
+import ./helpers { compared, log_of, starters }
 
 expect clock(GameTime { period: 1, tenths_left: 7200 }) == "12:00"
 expect clock(GameTime { period: 1, tenths_left: 35 }) == "0:03.5"
@@ -25,4 +25,68 @@ test "a name can't send commands to the terminal" {
     "1,8:00,A,miss,\x1b[2J,3",
   ]
   expect not render(compared(log_of(rows))).contains("\x1b")
+}
+
+// Returns the report's rows for A's lineups, with one space between cells.
+fn lineup_rows(rows: [Str], a_score: Int = 0) -> List<Text> {
+  render(compared(log_of(starters + rows, a_score)))
+    .lines()
+    .filter(row => row.starts_with("a; "))
+    .map(row => row.replace("; ", "").words().list().join(" "))
+}
+
+test "lineups are listed by most counted possessions, and then by their players' names" {
+  turnover = "1,9:00,A,turnover,a,"
+  miss = "1,9:00,A,miss,a,2"
+  rows: List<Str> = [
+    "1,9:00,A,sub,g,e",
+    miss,
+    miss,
+    "1,9:00,A,made,a,3",
+    "1,9:00,A,sub,e,g",
+    turnover,
+    "1,9:00,A,sub,h,e",
+    turnover,
+    turnover,
+    "1,9:00,A,sub,f,h",
+    turnover,
+  ]
+  expect lineup_rows(rows, 3) == [
+    "abcdh 0 2.00 0.000 0 2 0.000 +0.000",
+    "abcde 0 1.00 0.000 0 1 0.000 +0.000",
+    "abcdf 0 1.00 0.000 0 1 0.000 +0.000",
+    "abcdg 3 3.00 1.000 3 1 3.000 +2.000",
+  ]
+}
+
+test "Change is the difference of the ratings as they're shown" {
+  // The exact difference, 2/3 - 2/6, would round to 0.333.
+  misses = List.filled(3, "1,9:00,A,miss,a,2"[..])
+  rest: List<Str> = ["1,9:00,A,made,a,2", "1,8:00,A,turnover,a,", "1,7:00,A,turnover,a,"]
+  expect lineup_rows(misses + rest, 2) == ["abcde 2 6.00 0.333 2 3 0.667 +0.334"]
+}
+
+test "teams are listed in the log's order" {
+  report = render(compared(log_of(["1,9:00,B,turnover,v,", "1,8:00,A,made,a,2"], 2)))
+  expect report.lines().filter(row => row.ends_with(" in 1 game"))
+    == ["B: 0 points in 1 game", "A: 2 points in 1 game"]
+}
+
+test "a change shows its foul and its own team's changes of players" {
+  rows: List<Str> = [
+    "1,9:00,B,foul,,technical",
+    "1,9:00,B,sub,u,z",
+    "1,9:00,A,lineup,,a;b;c;d;?",
+    "1,9:00,A,ft_made,a,1/1 technical",
+  ]
+  expect render(compared(log_of(starters + rows, 1))).ends_with("""
+    g, period 1, A
+      9:00 technical foul by the other team (line 4)
+      9:00 on court: a; b; c; d; ? (line 6)
+      9:00 a makes free throw 1/1 (line 7)
+      Why: Free throws go to the lineup at the foul, not to the one that came on.
+      Why: A technical free throw uses no possession.
+      +1 pts +0.00 poss  a; b; c; d; e
+      -1 pts -0.44 poss  unassigned\n
+    """)
 }
