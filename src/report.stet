@@ -52,7 +52,10 @@ fn ratings_table(team: TeamRecord) -> Text {
 
   var rows: List<List<Text>> = [rating_columns]
   for lineup in lineups {
-    rows.push(ratings_row(lineup, team.estimated.tally(lineup), team.counted.tally(lineup)))
+    estimated = team.estimated.tally(lineup)
+    counted = team.counted.tally(lineup)
+    if estimated == Tally {} and counted == Tally {} { continue }
+    rows.push(ratings_row(lineup, estimated, counted))
   }
 
   rows.push(ratings_row(none, team.estimated.unassigned, team.counted.unassigned))

@@ -59,6 +59,20 @@ test "lineups are listed by most counted possessions, and then by their players'
   ]
 }
 
+test "a lineup with nothing credited either way isn't listed" {
+  // The first five's miss and rebound cancel in the formula, and the second five only foul.
+  rows: List<Str> = [
+    "1,9:00,A,miss,a,2", "1,8:58,A,rebound,a,", "1,8:55,A,sub,f,e", "1,8:54,A,foul,f,technical",
+    "1,8:54,A,sub,g,f", "1,8:50,A,made,a,2",
+  ]
+  expect lineup_rows(rows, 2) == ["abcdg 2 1.00 2.000 2 1 2.000 +0.000"]
+}
+
+test "a lineup that only one way credits is listed" {
+  rows: List<Str> = ["1,9:00,B,foul,v,", "1,9:00,A,sub,f,e", "1,9:00,A,ft_miss,a,1/1"]
+  expect lineup_rows(rows) == ["abcde 0 0.00 - 0 1 0.000 -", "abcdf 0 0.44 0.000 0 0 - -"]
+}
+
 test "Change is the difference of the ratings as they're shown" {
   // The exact difference, 2/3 - 2/6, would round to 0.333.
   misses = List.filled(3, "1,9:00,A,miss,a,2"[..])
