@@ -2,9 +2,11 @@
 //
 // It compares whole possessions, because the formula's terms often cancel within one. A miss, an
 // offensive rebound and a basket each differ from the count, but together they agree with it.
+part proofs/changes
+
 import ./court { Lineup }
-import ./credit { Count, Credit, Tally }
-import ./games { Game, Play }
+import ./credit { Count, Credit, Measure, Tally }
+import ./games { Game, Play, Side }
 import ./possessions { Passage }
 
 pub table Reason    | text: Str {
@@ -28,24 +30,78 @@ pub data Change {
   shifts: Map<Lineup?, Tally>,
 }
 
-pub fn find(game: Game, count: Count, estimated: [Credit]) -> List<Change> {
-  count.passages.filter_map(passage => {
-    shifts = shifts_in(passage, count.credits, estimated)
-    if shifts.is_empty() { return none }
+// For each lineup, the shifts that are listed under its team add up to its new credit minus its
+// old.
+pub spec fn explain_all(
+  listed: [Change],
+  game: Game,
+  counted: [Credit],
+  estimated: [Credit],
+) -> Bool {
+  opaque
+  every side: Side {
+    every lineup: Lineup? {
+      every measure: Measure {
+        listed.sum(change => change.shift_for(game.team(side).name, lineup, measure))
+          == credit.total(counted, side, lineup, measure)
+            - credit.total(estimated, side, lineup, measure)
+      }
+    }
+  }
+}
 
-    Change {
+spec fn Change.shift_for(self, team: Text, lineup: Lineup?, measure: Measure) -> Int {
+  if @team == team { shift_of(@shifts, lineup, measure) } else { 0 }
+}
+
+spec fn shift_of(shifts: Map<Lineup?, Tally>, lineup: Lineup?, measure: Measure) -> Int {
+  if shifts.get(lineup) is some(tally) { tally.amount(measure) } else { 0 }
+}
+
+spec fn are_for_plays(credits: [Credit], plays: [Play]) -> Bool {
+  credits.size == plays.size and every at, given in credits { given.side == plays[at].side }
+}
+
+pub fn find(game: Game, count: Count, estimated: [Credit]) -> List<Change> {
+  proved require possessions.is_partition(count.passages, game.plays.size)
+  proved require every passage in count.passages {
+    possessions.has_fitting_plays(game.plays, passage)
+  }
+
+  proved require are_for_plays(count.credits, game.plays) and are_for_plays(estimated, game.plays)
+  claim if game.first.name != game.second.name {
+    explain_all(result, game, count.credits, estimated)
+  }
+
+  var found = List<Change>()
+  for index, passage in count.passages {
+    invariant if game.first.name != game.second.name {
+      explain_passages(found, game, count.passages[..index], count.credits, estimated)
+    }
+
+    shifts = shifts_in(passage, count.credits, estimated)
+    if shifts.is_empty() { continue }
+
+    found.push(Change {
       game: game.name,
       team: game.team(game.plays[passage.positions[0]].side).name,
       plays: with_context(passage, game.plays),
       reasons: reasons_for(passage, game.plays, count.credits, estimated),
       shifts,
-    }
-  })
+    })
+  }
+
+  proof passages_explain_all(found, game, count.passages, count.credits, estimated)
+  found
 }
 
 fn shifts_in(passage: Passage, counted: [Credit], estimated: [Credit]) -> Map<Lineup?, Tally> {
+  claim are_shifts(result, passage.positions, counted, estimated)
+
   var shifts = Map<Lineup?, Tally>()
-  for at in passage.positions {
+  for step, at in passage.positions {
+    invariant are_shifts(shifts, passage.positions[..step], counted, estimated)
+
     edit gain = shifts.get_or_insert(counted[at].lineup, Tally {})
     gain = gain.plus(counted[at].tally)
     edit loss = shifts.get_or_insert(estimated[at].lineup, Tally {})

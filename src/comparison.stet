@@ -55,6 +55,13 @@ fn Comparison.add_game(edit self, game: Game, estimates: [Estimate]) {
     stretches.are_reported(game, court.follow(game.plays), @stretches[(old @stretches).size..])
   }
 
+  claim identical(@changes[..(old @changes).size], old @changes)
+  claim if succeeds and game.first.name != game.second.name {
+    counted = credit.count(game.plays).credits
+    estimated = credit.from_estimates(game.plays, estimates)
+    changes.explain_all(@changes[(old @changes).size..], game, counted, estimated)
+  }
+
   check_score(game, :first)
   check_score(game, :second)
 

@@ -19,6 +19,7 @@ spec fn Ledger.row(self, lineup: Lineup?) -> Tally {
 // Each lineup has gained just the points and possessions that this side's credits give it, and the
 // credits with no lineup have gone to `unassigned`.
 pub spec fn Ledger.has_gained(self, before: Ledger, credits: [Credit], side: Side) -> Bool {
+  opaque
   every lineup: Lineup? {
     every measure: Measure {
       gain = credit.total(credits, side, lineup, measure)

@@ -11,6 +11,7 @@ import ./stretches { Problem, Stretch }
 
 pub fn render(compared: Comparison) -> Text {
   claim every stretch in compared.stretches { result.contains(stretch_text(stretch)) }
+  claim every change in compared.changes { result.contains(change_text(change)) }
 
   var out = "RATINGS, in points per possession\n"
   for name, team in compared.teams {
@@ -26,7 +27,11 @@ pub fn render(compared: Comparison) -> Text {
   for stretch in compared.stretches { out.add("\n" + stretch_text(stretch)) }
 
   out.add("\nPLAYS RESPONSIBLE FOR THE CHANGES, new minus old: {compared.changes.size}\n")
-  for change in compared.changes { out.add("\n" + change_text(change)) }
+  for at, change in compared.changes {
+    invariant every done in 0..at { out.contains(change_text(compared.changes[done])) }
+
+    out.add("\n" + change_text(change))
+  }
 
   out
 }

@@ -98,6 +98,7 @@ spec fn Stretch.covers(self, play: Play) -> Bool {
 
 // The stretches cover each court that's in use without five a side, and no court that has five.
 pub spec fn are_reported(game: Game, courts: [Court], reported: [Stretch]) -> Bool {
+  opaque
   courts.size == game.plays.size and every at, play in game.plays {
     is_covered = any stretch in reported { stretch.game == game.name and stretch.covers(play) }
     if courts[at].is_five_a_side() {
