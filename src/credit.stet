@@ -1,4 +1,6 @@
 // Decides which lineup each play counts for, in the new way and in the old.
+part proofs/credit
+
 import ./court { Court, Lineup }
 import ./fouls
 import ./games { Play, Side }
@@ -197,39 +199,4 @@ pub fn from_estimates(plays: [Play], estimates: [Estimate]) -> List<Credit> {
     tally = Tally { points: estimate.points, possessions: Possessions.units(estimate.hundredths) }
     Credit { side: plays[at].side, lineup: Lineup.from_players(estimate.players), tally }
   })
-}
-
-proof fn one_charge_is_one_count(
-  plays: [Play],
-  passage: Passage,
-  credits: [Credit],
-  chosen: Size?,
-) {
-  require possessions.is_ascending_below(passage.positions, credits.size)
-  require (chosen is not none) == passage.is_possession
-  require if chosen is some(at) {
-    passage.positions.has(at) and can_carry_count(plays, passage, at)
-  }
-
-  require every at in passage.positions {
-    credits[at].tally.possessions == if chosen == at { 1 } else { 0 }
-  }
-
-  claim is_counted_once(plays, passage, credits)
-}
-
-proof fn second_chances_are_free(plays: [Play], passages: [Passage], credits: [Credit]) {
-  require credits.size == plays.size, possessions.is_partition(passages, plays.size)
-  require possessions.joins_second_chances(plays, passages)
-  require every passage in passages { is_counted_once(plays, passage, credits) }
-  claim charges_no_second_chance(plays, credits)
-
-  // A play that's charged is a basket or the last of its possession.
-  prove every passage in passages {
-    every at in passage.positions {
-      is_basket = plays[at].action is :shot(shot) and shot.is_made
-      is_last = every other in passage.positions { other <= at }
-      credits[at].tally.possessions == 0 or (passage.is_possession and (is_basket or is_last))
-    }
-  }
 }
