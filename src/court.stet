@@ -31,9 +31,6 @@ pub proof fn same_five_are_one_lineup(a: Lineup, b: Lineup) {
   require every name: Text { a.players.has(name) == b.players.has(name) }
   claim a == b
 
-  prove every name in a.players { b.players.has(name) }
-  prove every name in b.players { a.players.has(name) }
-
   same_members_sorted(a.players, b.players, (x, y) => x < y)
 }
 

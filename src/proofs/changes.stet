@@ -151,12 +151,5 @@ proof fn sum_by_passages(passages: [Passage], amounts: [Int], end: Int) {
     prove every other, passage in passages {
       other == index or sum_below(passage, amounts, end) == sum_below(passage, amounts, last)
     }
-
-    sum_differs_at(
-      passages,
-      index,
-      passage => sum_below(passage, amounts, end),
-      passage => sum_below(passage, amounts, last),
-    )
   }
 }
