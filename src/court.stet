@@ -84,7 +84,7 @@ pub fn Court.is_five_a_side(self) -> Bool {
 // Returns the lineup that this side's plays count for, which is none unless both sides are known.
 pub fn Court.rated_lineup(self, side: Side) -> Lineup? {
   claim (result is not none) == (@first.lineup() is not none and @second.lineup() is not none)
-  claim result is none or result == @floor(side).lineup()
+  claim result is none or result == if side is :first { @first.lineup() } else { @second.lineup() }
 
   if @is_five_a_side() { @floor(side).lineup() } else { none }
 }

@@ -54,3 +54,9 @@ test "a basket doesn't keep a possession that ends with a later trip whose foul 
     "1,8:50,A,ft_made,a,2/2",
   ]) == "abcde 2/0, none 1/0, none 1/1"
 }
+
+test "an offensive rebound at the buzzer is its possession's last play" {
+  rows: List<Str> = ["1,0:00,B,foul,v,", "1,0:00,A,sub,f,e", "1,0:00,A,ft_miss,a,1/1"]
+  expect credited(rows + ["1,0:00,A,rebound,,"]) == "abcdf 0/1"
+  expect credited(rows + ["1,0:00,B,rebound,,"]) == "abcde 0/1"
+}

@@ -1,6 +1,7 @@
 // Finds the stretches of a game without exactly five known players per side.
 import ./court { Court, Floor }
 import ./credit
+import ./fouls
 import ./games { Game, GameTime, Play, Side }
 
 // The positions from `start` up to `end`, where both sides are known again or the game is over.
@@ -110,6 +111,7 @@ pub spec fn are_reported(game: Game, courts: [Court], reported: [Stretch]) -> Bo
 }
 
 pub fn find(game: Game, courts: [Court]) -> List<Stretch> {
+  claim every stretch in result { stretch.game == game.name }
   claim if game.has_rising_lines() { are_reported(game, courts, result) }
 
   spans(game.plays, courts).map(span => Stretch {
@@ -122,6 +124,26 @@ pub fn find(game: Game, courts: [Court]) -> List<Stretch> {
       points: points_earned_in(span, game.plays, side),
     }),
   })
+}
+
+// A play that the report shows as left out counts for no lineup. A free throw goes by its foul.
+pub proof fn nothing_left_out_is_rated(game: Game) {
+  require game.has_rising_lines()
+  claim if credit.count(game.plays) returns count {
+    every stretch in find(game, count.courts) {
+      every at, play in game.plays {
+        if count.credits[at].lineup is not none {
+          if play.action is :free_throw(_) {
+            any foul in 0..at {
+              fouls.could_award(game.plays[foul], play) and not stretch.covers(game.plays[foul])
+            }
+          } else {
+            not stretch.covers(play)
+          }
+        }
+      }
+    }
+  }
 }
 
 fn problems_in(span: Span, plays: [Play], courts: [Court], side: Side) -> List<Problem> {
