@@ -6,6 +6,7 @@
 - **Should the old ratings leave out stretches without five a side?** They're shown as the old module gives them, so that analysts see the numbers they know, and those plays are listed among the changes. Its groups that aren't five known players are shown as unassigned.
 - **What if the plays don't add up to the final score?** The log is refused, since a missing basket means a missing possession too. The difference isn't hidden in the unassigned points.
 - **Is running out the clock a possession?** Only if the log shows the team with the ball, as a rebound with time left does. An inbound pass has no row, so it isn't counted.
+- **Should an offensive rebound at 0:00 decide who is charged?** It does, as the possession's last play. So if players change during free throws at the buzzer and the scorer gives the team the last one's rebound, the five who came on are charged, though they never had the ball.
 
 ## Rules that must always hold
 1. The points credited to a team's lineups, plus its unassigned points, equal its final score.
@@ -23,7 +24,7 @@
 - A rebound is ignored unless it follows a missed shot or a personal foul's missed last free throw. So is the shooting team's rebound of a missed technical, even if players change in between. A defensive rebound at 0:00 begins no possession.
 - A second trip to the line at the same stoppage continues the possession, even after a made last free throw.
 - A team that misses and then plays again, with no rebound logged, has kept its possession.
-- A possession that ends with a free throw whose foul is missing is unassigned too, unless that was a basket's bonus.
+- A possession that ends with a free throw whose foul is missing is unassigned too, unless that was a basket's bonus, shot at the same stoppage.
 - A lineup with no possessions, or a negative estimate, has no rating. Ratings round half to even, and Change is the difference of the two as shown.
-- Teams are listed in the log's order, and lineups by most counted possessions and then by their players' names. A lineup with nothing credited either way isn't listed.
+- Teams are listed in the log's order, and lineups by most counted possessions and then by their players' names. A lineup with nothing credited either way isn't listed, and nor is one whose only credits cancel, as a miss and its rebound do in the formula.
 - A gap that opens and closes between `lineup` or `sub` rows, with the clock stopped and nothing played, isn't a stretch.

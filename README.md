@@ -45,10 +45,20 @@ A log is a UTF-8 CSV file with the header `game,period,clock,team,event,player,d
 - **While either side lacks exactly five known players,** both teams' points and possessions are unassigned.
 
 ## What's proved, and what's tested
-Proved, for any plays that the reader returns:
-- The new points of a team's lineups, plus its unassigned points, equal the sum of its final scores. A game that has been read is refused just when its plays miss a final score.
-- A free throw is credited by the court at a foul that matches it, if its stoppage has one, and any other play by the court at that play. Choosing among several matching fouls is only tested.
-- A play is credited to no lineup unless that court has five different, known players on each side. Every other court that's played on is in a reported stretch. Following the substitutions, and telling which courts are played on, are only tested.
-- After a miss, a team's own rebound and its next play in that period never begin a new possession. A possession has one team's plays, from one period. The other ways that it ends, and counting it once for the right lineup, are only tested.
+Proved, for any game that the reader returns:
+- **Points.** The new points of a team's lineups, plus its unassigned points, equal the sum of its final scores. A game that has been read is refused just when its plays miss a final score. What each play is worth is only tested.
+- **Who is on court.** Each side has the players of its last `lineup` row, as changed by its substitutions since, and is unknown after one that doesn't fit. They're a lineup just when they're five different, known players. That lineup has those five, and is the same in whatever order they're listed.
+- **Who gets a play.** A free throw is credited by the court at a foul that matches it, if its stoppage has one, and any other play by the court at that play. It goes to its own team's lineup if that court has five a side, and is otherwise unassigned. Choosing among several matching fouls is only tested.
+- **Offensive rebounds.** A miss, the team's own rebound and its next attempt in that period are one possession, unless the other team has the ball in between. No lineup is charged for that miss or that rebound. An attempt is a shot, a turnover or a free throw that isn't a technical's.
+- **Possessions.** Every attempt is in exactly one, which has only one team's attempts and rebounds from one period. None goes on past a turnover or the other team's attempt, or past a basket or a made last free throw unless a free throw follows at that stoppage or the foul was flagrant. What a defensive or dead-ball rebound does is only tested, and so is that a trip to the line, a bonus or a flagrant foul doesn't split a possession.
+- **Counting them.** Each possession is counted once, for whoever gets its last play, and nothing else is counted. If that play is a bonus with no foul, the proof allows either it or its basket, and choosing the basket is only tested.
+- **Totals.** A game adds to each lineup just the points and possessions that it's credited with, and to its old numbers just those that the old module gave for its plays. A rating is points over possessions to the nearest thousandth, with halves going to even.
+- **Stretches.** Whenever a play is made or the clock runs without five a side, that line of the log is in a reported stretch. No line with five a side is in one. No play in one counts for a lineup, apart from a free throw whose foul is outside it. A stretch's points and the problems that it names are only tested.
+- **Changes.** For each lineup, the gains and losses that are listed for a game add up to its whole difference between old and new, in points and in possessions. Which plays and reasons are shown with each is only tested.
+- **The report** has the text of every stretch and every change that was found. The wording of that text is only tested, and so are the tables of ratings.
 
-Only tested: the Python, the ratings' arithmetic, the printed report, that the old ratings are the old module's, and that the listed plays add up to the whole difference. The new counts are also tested against invented games, whose inventor knows what each lineup really did. Python's answers are checked against their types on every call.
+The proofs about totals and changes take it that a game's two teams have different names, and those about stretches that its line numbers rise. The reader sees to both, which is only tested.
+
+Also only tested: the Python, fetching each game and its estimates from it, writing the report out, and that the old ratings in the report are those of the old module run by itself. Python's answers are checked against their types on every call.
+
+The new counts are tested against invented games too, whose inventor knows what each lineup really did. The tests have it add what the `invent` command leaves out: flagrant fouls, three-shot trips, dead-ball rebounds, and fouls and rebounds that the scorer missed.

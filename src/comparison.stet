@@ -32,6 +32,8 @@ spec fn Comparison.record(self, team: Text) -> TeamRecord { @teams.get(team) els
 fn Comparison.add_game(edit self, game: Game, estimates: [Estimate]) {
   claim succeeds == every side: Side { game.points_scored(side) == game.team(side).final_score }
   claim if fails { identical(self, old self) }
+
+  // Each of the two teams gets its own side's credits, and no other team changes.
   claim if succeeds and game.first.name != game.second.name {
     counted = credit.count(game.plays).credits
     estimated = credit.from_estimates(game.plays, estimates)
@@ -50,6 +52,7 @@ fn Comparison.add_game(edit self, game: Game, estimates: [Estimate]) {
       or identical(@teams.get(name), (old @teams).get(name))
   }
 
+  // The earlier games' stretches and changes are kept, and all of this game's follow them.
   claim (old @stretches).is_prefix_of(@stretches)
   claim if succeeds and game.has_rising_lines() {
     stretches.are_reported(game, court.follow(game.plays), @stretches[(old @stretches).size..])

@@ -11,7 +11,7 @@ pub fn divide(plays: [Play]) -> List<Passage> {
   claim every passage in result { has_fitting_plays(plays, passage) }
   claim joins_second_chances(plays, result)
 
-  // Two turns with the ball are never taken for one.
+  // No possession goes on past a play that must have ended it.
   claim every passage in result {
     every from in passage.positions {
       every to in passage.positions {
