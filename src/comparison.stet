@@ -70,10 +70,10 @@ fn Comparison.add_game(edit self, game: Game, estimates: [Estimate]) {
 
   count = credit.count(game.plays)
   estimated = credit.from_estimates(game.plays, estimates)
-  for side in Side.all {
-    edit team = @teams.get_or_insert(game.team(side).name, TeamRecord.new())
-    team.add_game(game, side, count.credits, estimated)
-  }
+  edit first = @teams.get_or_insert(game.first.name, TeamRecord.new())
+  first.add_game(game, :first, count.credits, estimated)
+  edit second = @teams.get_or_insert(game.second.name, TeamRecord.new())
+  second.add_game(game, :second, count.credits, estimated)
 
   @stretches.append(stretches.find(game, count.courts))
   @changes.append(changes.find(game, count, estimated))

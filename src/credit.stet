@@ -102,6 +102,8 @@ pub fn count(plays: [Play]) -> Count {
   claim result.courts == court.follow(plays)
   claim every at in 0..plays.size { is_due(plays, result.courts, at, result.credits[at].lineup) }
   claim result.passages == possessions.divide(plays)
+  claim possessions.is_partition(result.passages, plays.size)
+  claim every passage in result.passages { possessions.has_fitting_plays(plays, passage) }
   claim every passage in result.passages { is_counted_once(plays, passage, result.credits) }
   claim charges_no_second_chance(plays, result.credits)
 
