@@ -55,8 +55,11 @@ test "a basket doesn't keep a possession that ends with a later trip whose foul 
   ]) == "abcde 2/0, none 1/0, none 1/1"
 }
 
-test "an offensive rebound at the buzzer is its possession's last play" {
-  rows: List<Str> = ["1,0:00,B,foul,v,", "1,0:00,A,sub,f,e", "1,0:00,A,ft_miss,a,1/1"]
-  expect credited(rows + ["1,0:00,A,rebound,,"]) == "abcdf 0/1"
-  expect credited(rows + ["1,0:00,B,rebound,,"]) == "abcde 0/1"
+test "a rebound at the buzzer doesn't move the possession to five who never had the ball" {
+  rows: List<Str> = [
+    "1,0:00,B,foul,v,", "1,0:00,A,ft_made,a,1/2", "1,0:00,A,sub,f,e", "1,0:00,A,ft_miss,a,2/2",
+  ]
+  rebound = each("1,0:00,A,rebound,,", "1,0:00,A,rebound,f,", "1,0:00,B,rebound,,")
+  expect credited(rows + [rebound]) == "abcde 1/0, abcde 0/1"
+  expect credited(["1,1:00,A,lineup,,a;b;c;d;?"] + rows + [rebound]) == "none 1/0, none 0/1"
 }

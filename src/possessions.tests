@@ -91,3 +91,8 @@ test "a missed technical's rebound takes no loose ball, even after a change of p
     "1,8:50,A,made,a,2",
   ]) == "0,5,6"
 }
+
+test "a rebound that's put back with the clock showing 0:00 is part of the possession" {
+  expect possessions_in(["1,0:01,A,miss,a,3", "1,0:00,A,rebound,b,", "1,0:00,A,made,b,2"])
+    == "0,1,2"
+}
