@@ -107,6 +107,11 @@ pub fn count(plays: [Play]) -> Count {
   claim every passage in result.passages { is_counted_once(plays, passage, result.credits) }
   claim charges_no_second_chance(plays, result.credits)
 
+  // Nobody is charged for getting the ball when there's no time left to use it.
+  claim every at, play in plays {
+    if possessions.is_rebound_at_buzzer(play) { result.credits[at].tally.possessions == 0 }
+  }
+
   courts = court.follow(plays)
   passages = possessions.divide(plays)
   charged = charged_plays(plays, passages)

@@ -99,12 +99,7 @@ fn Simulation.attack(edit self, club: Club) -> Bool {
     else => @shoot(club, player)
   }
 
-  if ending is :missed and @seconds_left == 0 and @is_odd() {
-    // Nobody can use a rebound at the buzzer, but the offense's is still its last play.
-    last = if @dead_ball_rebound() == club { @lineup(club) } else { lineup }
-    @record(last, Earned { possessions: 1 })
-    return false
-  }
+  if ending is :missed and @seconds_left == 0 and @is_odd() { @dead_ball_rebound() }
 
   goes_on =
     @seconds_left > 0 and (ending is :kept or (ending is :missed and @rebound(club) == club))
@@ -171,7 +166,7 @@ fn Simulation.draw_foul(edit self, club: Club, player: Str, attempts: Int) -> (G
 
 fn Simulation.flagrant(edit self, club: Club, player: Str, attempts: Int) -> Group {
   (lineup, is_made) = @free_throws(club, player, attempts, "flagrant")
-  if not is_made and @is_odd() { _ = @dead_ball_rebound() }
+  if not is_made and @is_odd() { @dead_ball_rebound() }
   lineup
 }
 
@@ -201,7 +196,7 @@ fn Simulation.free_throws(
     if is_made { points += 1 }
     event = if is_made { "ft_made" } else { "ft_miss" }
     @write(club, "{event},{player},{attempt}/{attempts} {kind}")
-    if not is_made and attempt < attempts and @is_odd() { _ = @dead_ball_rebound() }
+    if not is_made and attempt < attempts and @is_odd() { @dead_ball_rebound() }
   }
 
   @squads[Int(club)].score += points
@@ -221,12 +216,8 @@ fn Simulation.rebound(edit self, offense: Club) -> Club {
   club
 }
 
-// Returns the club that the scorer gives it to, which doesn't get the ball by it.
-fn Simulation.dead_ball_rebound(edit self) -> Club {
-  club = Club.all[@rng.below(2)]
-  @write(club, "rebound,,")
-  club
-}
+// The scorer gives it to either club, which doesn't get the ball by it.
+fn Simulation.dead_ball_rebound(edit self) { @write(Club.all[@rng.below(2)], "rebound,,") }
 
 fn Simulation.foul(edit self, club: Club, kind: Str) {
   @write(club, "foul,{@someone(club)},{kind}")

@@ -267,6 +267,10 @@ spec fn needs_ball(play: Play) -> Bool {
   }
 }
 
+pub spec fn is_rebound_at_buzzer(play: Play) -> Bool {
+  play.action is :rebound and play.time.tenths_left == 0
+}
+
 spec fn is_miss(play: Play) -> Bool {
   match play.action {
     :shot(shot) => not shot.is_made
