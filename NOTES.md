@@ -6,7 +6,6 @@
 - **Should the old ratings leave out stretches without five a side?** They're shown as the old module gives them, so that analysts see the numbers they know, and those plays are listed among the changes. Its groups that aren't five known players are shown as unassigned.
 - **What if the plays don't add up to the final score?** The log is refused, since a missing basket means a missing possession too. The difference isn't hidden in the unassigned points.
 - **Is running out the clock a possession?** Only if the log shows the team with the ball, as a rebound with time left does. An inbound pass has no row, so it isn't counted.
-- **Should an offensive rebound at 0:00 decide who is charged?** It does, as the possession's last play. So if players change during free throws at the buzzer and the scorer gives the team the last one's rebound, the five who came on are charged, though they never had the ball.
 
 ## Rules that must always hold
 1. The points credited to a team's lineups, plus its unassigned points, equal its final score.
@@ -21,7 +20,7 @@
 - A player who leaves without having been named is taken to be the `?` on court. If there's none, or the player who comes on is already there, the side is unknown until its next `lineup` row. Earlier plays aren't filled in afterward.
 - Names are compared exactly, apart from the spaces around them.
 - If a stoppage has several fouls of one kind, a trip to the line takes the latest unused personal foul, or the earliest unused technical or flagrant one. A trip with none left shares the foul of the trip before it.
-- A rebound is ignored unless it follows a missed shot or a personal foul's missed last free throw. So is the shooting team's rebound of a missed technical, even if players change in between. A defensive rebound at 0:00 begins no possession.
+- A rebound is ignored unless it follows a missed shot or a personal foul's missed last free throw. So is the shooting team's rebound of a missed technical, even if players change in between. So is either team's rebound at 0:00, unless that team makes the period's next attempt.
 - A second trip to the line at the same stoppage continues the possession, even after a made last free throw.
 - A team that misses and then plays again, with no rebound logged, has kept its possession.
 - A possession that ends with a free throw whose foul is missing is unassigned too, unless that was a basket's bonus, shot at the same stoppage.

@@ -20,6 +20,15 @@ pub fn divide(plays: [Play]) -> List<Passage> {
     }
   }
 
+  // None ends with a rebound at 0:00.
+  claim every passage in result {
+    every at in passage.positions {
+      if passage.is_possession and is_rebound_at_buzzer(plays[at]) {
+        any later in passage.positions { at < later }
+      }
+    }
+  }
+
   grouped(starts(plays))
 }
 
@@ -75,13 +84,14 @@ fn ball_after(play: Play) -> Ball {
 
 type Role = begins | continues | outside
 
-// `latest` is the last play that was part of a possession.
-fn role(play: Play, latest: read Play?) -> Role {
+// `latest` is the last play that was part of a possession, and `next` is the next attempt.
+fn role(plays: [Play], at: Size, latest: Size?, next: Size?) -> Role {
+  play = plays[at]
   var ball = Ball.lost, is_ours = false, is_same_stoppage = false
-  if latest is some(last) and last.time.period == play.time.period {
-    ball = ball_after(last)
-    is_ours = last.side == play.side
-    is_same_stoppage = last.time == play.time
+  if latest is some(last) and plays[last].time.period == play.time.period {
+    ball = ball_after(plays[last])
+    is_ours = plays[last].side == play.side
+    is_same_stoppage = plays[last].time == play.time
   }
 
   has_ball = is_ours and ball is :held | :loose
@@ -94,8 +104,9 @@ fn role(play: Play, latest: read Play?) -> Role {
     }
     :rebound => {
       // Scorers log a rebound for every miss, even between free throws or after the buzzer.
-      if ball is not :loose { return :outside }
-      if is_ours { :continues } else if play.time.tenths_left > 0 { :begins } else { :outside }
+      if ball is not :loose or is_rebound_of_technical(plays, at) { return :outside }
+      if is_after_buzzer(plays, at, next) { return :outside }
+      if is_ours { :continues } else { :begins }
     }
     :lineup(_) | :substitution(_, _) | :foul(_) => :outside
   }
@@ -107,6 +118,35 @@ fn is_rebound_of_technical(plays: [Play], at: Size) -> Bool {
   previous = plays[..at].last_where(play => not play.changes_players()) else return false
   :free_throw(throw) = previous.action else return false
   throw.foul is :technical and not throw.is_made and plays[at].side == previous.side
+}
+
+// A clock can show 0:00 with a moment left, but then the team's next attempt shows it.
+fn is_after_buzzer(plays: [Play], at: Size, next: Size?) -> Bool {
+  rebound = plays[at]
+  if rebound.time.tenths_left > 0 { return false }
+  attempt = plays[next else return true]
+  attempt.side != rebound.side or attempt.time.period != rebound.time.period
+}
+
+// For each play, returns the position of the first attempt after it, by either team.
+fn next_attempts(plays: [Play]) -> List<Size?> {
+  claim result.size == plays.size
+  claim every at in 0..plays.size { is_next_attempt(plays, at, result[at]) }
+
+  var found = List<Size?>.filled(plays.size, none), next: Size? = none
+  for at in reverse 0..plays.size {
+    invariant is_next_attempt(plays, at - 1, next)
+    invariant every done in at..plays.size { is_next_attempt(plays, done, found[done]) }
+
+    found[at] = next
+    match plays[at].action {
+      :shot(_) | :turnover => next = at
+      :free_throw(throw) if throw.foul is not :technical => next = at
+      else => {}
+    }
+  }
+
+  found
 }
 
 // For each play, returns the position at which its possession began, or none if it's outside any.
@@ -136,8 +176,21 @@ fn starts(plays: [Play]) -> List<Size?> {
     }
   }
 
+  claim every next in 0..plays.size {
+    every from in 0..next {
+      if must_go_on(plays, from, next) { result[from] is none or result[from] == result[next] }
+    }
+  }
+
+  claim every at in 0..plays.size {
+    if result[at] is not none and is_rebound_at_buzzer(plays[at]) {
+      any next in at + 1..plays.size { must_go_on(plays, at, next) }
+    }
+  }
+
+  attempts = next_attempts(plays)
   var found = List<Size?>(), start: Size = 0, latest: Size? = none
-  for at, play in plays {
+  for at in 0..plays.size {
     invariant found.size == at
     invariant if latest is some(last) {
       start <= last < at and same_side_and_period(plays[start], plays[last])
@@ -167,14 +220,13 @@ fn starts(plays: [Play]) -> List<Size?> {
       }
     }
 
-    part = if is_rebound_of_technical(plays, at) {
-      Role.outside
-    } else if latest is some(last) {
-      role(play, plays[last])
-    } else {
-      role(play, none)
+    invariant every from in 0..at {
+      if found[from] is not none and plays[from].action is :rebound {
+        latest == from or (attempts[from] is some(next) and next < at)
+      }
     }
 
+    part = role(plays, at, latest, attempts[at])
     if part is :begins { start = at }
     if part is :outside {
       found.push(none)
@@ -243,6 +295,20 @@ spec fn can_go_on(plays: [Play], from: Int, to: Int) -> Bool {
   play.action is not :turnover
     and (has_bonus or not is_closing_score(play))
     and every at in from..to + 1 { plays[at].side == play.side or not needs_ball(plays[at]) }
+}
+
+// The team keeps the ball from its rebound at `from` until the next attempt, which is its own.
+spec fn must_go_on(plays: [Play], from: Int, next: Size) -> Bool {
+  0 <= from
+    and is_next_attempt(plays, from, next)
+    and same_side_and_period(plays[from], plays[next])
+    and plays[from].action is :rebound
+}
+
+spec fn is_next_attempt(plays: [Play], at: Int, next: Size?) -> Bool {
+  end = next else plays.size
+  (next is none or (at < end < plays.size and needs_ball(plays[end])))
+    and every between in 0..end { between <= at or not needs_ball(plays[between]) }
 }
 
 spec fn is_closing_score(play: Play) -> Bool {
