@@ -96,3 +96,23 @@ test "a rebound that's put back with the clock showing 0:00 is part of the posse
   expect possessions_in(["1,0:01,A,miss,a,3", "1,0:00,A,rebound,b,", "1,0:00,A,made,b,2"])
     == "0,1,2"
 }
+
+test "a missed technical's rebound takes no loose ball, even after another foul" {
+  expect possessions_in([
+    "1,9:00,A,miss,a,2",
+    "1,8:58,B,ft_miss,v,1/1 technical",
+    "1,8:58,A,foul,a,technical",
+    "1,8:58,B,rebound,,",
+    "1,8:58,B,ft_made,v,1/1 technical",
+    "1,8:58,A,rebound,,",
+    "1,8:50,A,made,a,2",
+  ]) == "0,5,6"
+}
+
+test "the other team's rebound between two trips at one stoppage is a dead ball" {
+  expect possessions_in([
+    "1,9:00,A,ft_miss,a,2/2",
+    "1,9:00,B,rebound,,",
+    "1,9:00,A,ft_made,b,1/2 {each("personal", "flagrant")}",
+  ]) == "0,2"
+}
