@@ -125,6 +125,7 @@ fn Simulation.technical(edit self) {
   (_, is_made) = @free_throws(club, @someone(club), 1, "technical")
   if not is_made and @is_odd() {
     if @rng.chance(0.5) { @substitute(club) }
+    if @rng.chance(0.5) { @foul(club.opponent(), "personal") }
     @write(club, "rebound,,")
   }
 }
@@ -210,6 +211,7 @@ fn Simulation.free_throws(
 
 // Returns the club that gets the ball.
 fn Simulation.rebound(edit self, offense: Club) -> Club {
+  if @is_odd() { @technical() }
   club = if @rng.chance(0.27) { offense } else { offense.opponent() }
   player: Text = if @rng.chance(0.1) { "" } else { @someone(club) }
   if not @is_odd() { @write(club, "rebound,{player},") }

@@ -20,6 +20,15 @@ pub fn divide(plays: [Play]) -> List<Passage> {
     }
   }
 
+  // None is split at a rebound, or in the course of a stoppage's free throws.
+  claim every passage in result {
+    every from in passage.positions {
+      every next in from + 1..plays.size {
+        if passage.is_possession and must_go_on(plays, from, next) { passage.positions.has(next) }
+      }
+    }
+  }
+
   // None ends with a rebound at 0:00.
   claim every passage in result {
     every at in passage.positions {
@@ -297,12 +306,18 @@ spec fn can_go_on(plays: [Play], from: Int, to: Int) -> Bool {
     and every at in from..to + 1 { plays[at].side == play.side or not needs_ball(plays[at]) }
 }
 
-// The team keeps the ball from its rebound at `from` until the next attempt, which is its own.
+// The play at `from` leaves its team with the ball for the next attempt, which is its own.
 spec fn must_go_on(plays: [Play], from: Int, next: Size) -> Bool {
-  0 <= from
-    and is_next_attempt(plays, from, next)
-    and same_side_and_period(plays[from], plays[next])
-    and plays[from].action is :rebound
+  if from < 0 or not is_next_attempt(plays, from, next) { return false }
+  play = plays[from]
+  is_still_at_line = plays[next].action is :free_throw(_) and plays[next].time == play.time
+  same_side_and_period(play, plays[next]) and match play.action {
+    :rebound => true
+    :shot(shot) => shot.is_made and is_still_at_line
+    :free_throw(throw) =>
+      is_still_at_line or throw.attempt < throw.attempts or throw.foul is :flagrant
+    else => false
+  }
 }
 
 spec fn is_next_attempt(plays: [Play], at: Int, next: Size?) -> Bool {
