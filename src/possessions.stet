@@ -115,7 +115,8 @@ fn role(plays: [Play], at: Size, latest: Size?, next: Size?) -> Role {
       // Scorers log a rebound for every miss, even between free throws or after the buzzer.
       if ball is not :loose or is_rebound_of_technical(plays, at) { return :outside }
       if is_after_buzzer(plays, at, next) { return :outside }
-      if is_ours { :continues } else { :begins }
+      if is_ours { return :continues }
+      if is_between_trips(plays, latest, next) { :outside } else { :begins }
     }
     :lineup(_) | :substitution(_, _) | :foul(_) => :outside
   }
@@ -123,10 +124,20 @@ fn role(plays: [Play], at: Size, latest: Size?, next: Size?) -> Role {
 
 // Scorers give a missed technical's rebound to the shooter's team, whoever really gets the ball.
 fn is_rebound_of_technical(plays: [Play], at: Size) -> Bool {
-  if plays[at].action is not :rebound { return false }
-  previous = plays[..at].last_where(play => not play.changes_players()) else return false
+  previous = plays[..at].last_where(play => not (play.changes_players() or play.action is :foul(_)))
+    else return false
   :free_throw(throw) = previous.action else return false
   throw.foul is :technical and not throw.is_made and plays[at].side == previous.side
+}
+
+// A team's last free throw is followed by more of its own, before the clock has moved.
+fn is_between_trips(plays: [Play], latest: Size?, next: Size?) -> Bool {
+  before = plays[latest else return false]
+  after = plays[next else return false]
+  before.action is :free_throw(_)
+    and after.action is :free_throw(_)
+    and before.side == after.side
+    and before.time == after.time
 }
 
 // A clock can show 0:00 with a moment left, but then the team's next attempt shows it.
@@ -230,8 +241,14 @@ fn starts(plays: [Play]) -> List<Size?> {
     }
 
     invariant every from in 0..at {
-      if found[from] is not none and plays[from].action is :rebound {
-        latest == from or (attempts[from] is some(next) and next < at)
+      if found[from] is not none
+          and attempts[from] is some(next)
+          and must_go_on(plays, from, next) {
+        if next < at {
+          found[from] == found[next]
+        } else {
+          found[from] == start and latest is some(last) and must_go_on(plays, last, next)
+        }
       }
     }
 
