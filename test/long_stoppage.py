@@ -1,0 +1,18 @@
+#!/usr/bin/env python3
+"""Checks that a log whose clock never moves, so that it's all one stoppage, doesn't hang the program."""
+
+import os
+import subprocess
+
+
+def compare(rows):
+    rows = ["A,lineup,,a;b;c;d;e", "B,lineup,,a;b;c;d;e", *rows]
+    log = ["game,period,clock,team,event,player,detail", *(f"g,1,5:00,{row}" for row in rows)]
+    log += [f"g,,,{team},final,,{sum(row.startswith(f'{team},ft_made') for row in rows)}" for team in "AB"]
+
+    # It takes a second or so.
+    command = [os.environ["PROGRAM"], "compare", "-"]
+    subprocess.run(command, input="\n".join(log), text=True, check=True, stdout=subprocess.DEVNULL, timeout=30)
+
+
+compare(["A,sub,?,e", "B,foul,a,", "A,sub,e,?", "A,ft_made,a,1/1"] * 10_000)
