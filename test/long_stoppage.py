@@ -2,6 +2,7 @@
 """Checks that a log whose clock never moves, so that it's all one stoppage, doesn't hang the program."""
 
 import os
+import random
 import subprocess
 
 
@@ -14,5 +15,10 @@ def compare(rows):
     command = [os.environ["PROGRAM"], "compare", "-"]
     subprocess.run(command, input="\n".join(log), text=True, check=True, stdout=subprocess.DEVNULL, timeout=30)
 
+
+events = ["lineup,,a;b;c;d;e"] * 4 + ["sub,?,e", "sub,f,e", "miss,a,2", "rebound,,", "turnover,a,"]
+for kind in ["personal", "technical", "flagrant"]:
+    events += [f"foul,a,{kind}", f"ft_made,a,1/2 {kind}", f"ft_miss,a,2/2 {kind}"]
+compare(random.Random(1).choices([f"{team},{event}" for team in "AB" for event in events], k=40_000))
 
 compare(["A,sub,?,e", "B,foul,a,", "A,sub,e,?", "A,ft_made,a,1/1"] * 10_000)
