@@ -85,8 +85,8 @@ pub fn find(game: Game, count: Count, estimated: [Credit]) -> List<Change> {
     found.push(Change {
       game: game.name,
       team: game.team(game.plays[passage.positions[0]].side).name,
-      plays: with_context(passage, game.plays),
-      reasons: reasons_for(passage, game.plays, count.credits, estimated),
+      plays: with_context(passage, game.plays, count.earned_at),
+      reasons: reasons_for(passage, game.plays, count, estimated),
       shifts,
     })
   }
@@ -114,8 +114,8 @@ fn shifts_in(passage: Passage, counted: [Credit], estimated: [Credit]) -> Map<Li
 
 // Returns a passage's plays, with the fouls behind them and the team's changes of players
 // meanwhile.
-fn with_context(passage: Passage, plays: [Play]) -> List<Play> {
-  moments = passage.positions.filter_map(at => credit.earned_at(plays, at))
+fn with_context(passage: Passage, plays: [Play], earned_at: [Size?]) -> List<Play> {
+  moments = passage.positions.filter_map(at => earned_at[at])
   shown = Set.of(passage.positions + moments)
   ordered = shown.keys().sorted()
   side = plays[passage.positions[0]].side
@@ -129,19 +129,15 @@ fn with_context(passage: Passage, plays: [Play]) -> List<Play> {
   context
 }
 
-fn reasons_for(
-  passage: Passage,
-  plays: [Play],
-  counted: [Credit],
-  estimated: [Credit],
-) -> List<Reason> {
+fn reasons_for(passage: Passage, plays: [Play], count: Count, estimated: [Credit]) -> List<Reason> {
   var reasons = Set<Reason>()
   for step, at in passage.positions {
     next = passage.positions.get(step + 1)
-    if credit.earned_at(plays, at) is none {
+    counted = count.credits[at]
+    if count.earned_at[at] is none {
       reasons.add(:missing_foul)
-    } else if counted[at].lineup != estimated[at].lineup {
-      reasons.add(if counted[at].lineup is none { :in_stretch } else { :lineup_at_foul })
+    } else if counted.lineup != estimated[at].lineup {
+      reasons.add(if counted.lineup is none { :in_stretch } else { :lineup_at_foul })
     }
 
     match plays[at].action {

@@ -75,7 +75,7 @@ fn Comparison.add_game(edit self, game: Game, estimates: [Estimate]) {
   edit second = @teams.get_or_insert(game.second.name, TeamRecord.new())
   second.add_game(game, :second, count.credits, estimated)
 
-  @stretches.append(stretches.find(game, count.courts))
+  @stretches.append(stretches.find(game, count))
   @changes.append(changes.find(game, count, estimated))
 }
 

@@ -38,8 +38,13 @@ pub spec fn total(credits: [Credit], side: Side, lineup: Lineup?, measure: Measu
   credits.sum(given => given.amount_for(side, lineup, measure))
 }
 
-// A game as the new rules see it, with a court and a credit for each play.
-pub data Count { courts: List<Court>, passages: List<Passage>, credits: List<Credit> }
+// A game as the new rules see it, with an item for each play in all but `passages`.
+pub data Count {
+  courts: List<Court>,
+  earned_at: List<Size?>,
+  passages: List<Passage>,
+  credits: List<Credit>,
+}
 
 // Each play's points are credited once, to the side that scored them.
 pub spec fn credits_all_points(plays: [Play], credits: [Credit]) -> Bool {
@@ -114,7 +119,8 @@ pub fn count(plays: [Play]) -> Count {
 
   courts = court.follow(plays)
   passages = possessions.divide(plays)
-  charged = charged_plays(plays, passages)
+  earned_at = fouls.earned_at(plays)
+  charged = charged_plays(plays, earned_at, passages)
 
   var credits = List<Credit>()
   for at, play in plays {
@@ -124,7 +130,7 @@ pub fn count(plays: [Play]) -> Count {
       credits[done].tally.possessions == if charged.has(done) { 1 } else { 0 }
     }
 
-    lineup = if earned_at(plays, at) is some(moment) {
+    lineup = if earned_at[at] is some(moment) {
       courts[moment].rated_lineup(play.side)
     } else {
       none
@@ -135,24 +141,20 @@ pub fn count(plays: [Play]) -> Count {
   }
 
   prove every passage in passages { is_counted_once(plays, passage, credits) } by {
-    one_charge_is_one_count(plays, passage, credits, charged_play(plays, passage))
+    one_charge_is_one_count(plays, passage, credits, charged_play(plays, earned_at, passage))
   }
 
   proof second_chances_are_free(plays, passages, credits)
-  Count { courts, passages, credits }
+  Count { courts, earned_at, passages, credits }
 }
 
-// Returns the position whose court decides who gets this play. For a free throw that's its foul,
-// or none if the log lacks it.
-pub fn earned_at(plays: [Play], at: Size) -> Size? {
-  if plays[at].action is :free_throw(_) { fouls.find(plays, at) } else { at }
-}
-
-fn charged_plays(plays: [Play], passages: [Passage]) -> Set<Size> {
+fn charged_plays(plays: [Play], earned_at: [Size?], passages: [Passage]) -> Set<Size> {
+  proved require fouls.are_earned_at(plays, earned_at)
   proved require possessions.is_partition(passages, plays.size)
   claim every passage in passages {
-    charged_play(plays, passage) returns _
-      and every at in passage.positions { result.has(at) == (charged_play(plays, passage) == at) }
+    charged_play(plays, earned_at, passage) returns _ and every at in passage.positions {
+      result.has(at) == (charged_play(plays, earned_at, passage) == at)
+    }
   }
 
   var charged = Set<Size>()
@@ -162,19 +164,21 @@ fn charged_plays(plays: [Play], passages: [Passage]) -> Set<Size> {
     }
 
     invariant every done in 0..index {
-      charged_play(plays, passages[done]) returns _ and every at in passages[done].positions {
-        charged.has(at) == (charged_play(plays, passages[done]) == at)
-      }
+      charged_play(plays, earned_at, passages[done]) returns _
+        and every at in passages[done].positions {
+          charged.has(at) == (charged_play(plays, earned_at, passages[done]) == at)
+        }
     }
 
-    if charged_play(plays, passage) is some(at) { charged.add(at) }
+    if charged_play(plays, earned_at, passage) is some(at) { charged.add(at) }
   }
 
   charged
 }
 
 // Returns the play that carries a possession's count, which is normally its last.
-fn charged_play(plays: [Play], passage: Passage) -> Size? {
+fn charged_play(plays: [Play], earned_at: [Size?], passage: Passage) -> Size? {
+  proved require fouls.are_earned_at(plays, earned_at)
   proved require possessions.is_ascending_below(passage.positions, plays.size)
   claim (result is not none) == passage.is_possession
   claim if result is some(at) {
@@ -185,7 +189,7 @@ fn charged_play(plays: [Play], passage: Passage) -> Size? {
   last = try passage.positions.last()
 
   // A bonus free throw whose foul is missing mustn't take the possession away from its basket.
-  placed = passage.positions.last_where(at => earned_at(plays, at) is not none) else last
+  placed = passage.positions.last_where(at => earned_at[at] is not none) else last
   is_basket = plays[placed].action is :shot(shot) and shot.is_made
   if is_basket and plays[placed].time == plays[last].time { placed } else { last }
 }

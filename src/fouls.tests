@@ -4,9 +4,10 @@ import ./helpers { plays_of }
 fn fouls_in(stoppage: [Str]) -> List<Int?> {
   rows = stoppage.map(row => "1,5:00,{row}")
   plays = plays_of(rows.map(row => row[..]))
+  moments = earned_at(plays)
   var found = List<Int?>()
   for at, play in plays {
-    if play.action is :free_throw(_) { found.push(find(plays, at).map(foul => foul - 2)) }
+    if play.action is :free_throw(_) { found.push(moments[at].map(foul => foul - 2)) }
   }
 
   found
@@ -57,7 +58,7 @@ test "a trip with no foul left shares the foul of the trip before it" {
 
 test "a trip doesn't share a foul from an earlier stoppage" {
   plays = plays_of(["1,5:00,B,foul,v,", "1,5:00,A,ft_miss,a,1/1", "1,4:59,A,ft_made,a,1/1"])
-  expect find(plays, 3) == 2 and find(plays, 4) is none
+  expect earned_at(plays)[3] == 2 and earned_at(plays)[4] is none
 }
 
 test "a trip whose first shot wasn't logged still finds its foul" {
@@ -67,5 +68,5 @@ test "a trip whose first shot wasn't logged still finds its foul" {
 test "an unrelated foul doesn't stand in for a missing one" {
   foul =
     each("2,5:01,B,foul,v,", "1,5:00,B,foul,v,", "2,5:00,A,foul,a,", "2,5:00,B,foul,v,technical")
-  expect find(plays_of([foul, "2,5:00,A,ft_made,a,1/1", "2,5:00,B,foul,w,"]), 3) is none
+  expect earned_at(plays_of([foul, "2,5:00,A,ft_made,a,1/1", "2,5:00,B,foul,w,"]))[3] is none
 }

@@ -1,6 +1,6 @@
 // Finds the stretches of a game without exactly five known players per side.
 import ./court { Court, Floor }
-import ./credit
+import ./credit { Count }
 import ./fouls
 import ./games { Game, GameTime, Play, Side }
 
@@ -110,18 +110,19 @@ pub spec fn are_reported(game: Game, courts: [Court], reported: [Stretch]) -> Bo
   }
 }
 
-pub fn find(game: Game, courts: [Court]) -> List<Stretch> {
+pub fn find(game: Game, count: Count) -> List<Stretch> {
   claim every stretch in result { stretch.game == game.name }
-  claim if game.has_rising_lines() { are_reported(game, courts, result) }
+  claim if game.has_rising_lines() { are_reported(game, count.courts, result) }
 
-  spans(game.plays, courts).map(span => Stretch {
+  earned = Side.all.map(side => points_earned(game.plays, count.earned_at, side))
+  spans(game.plays, count.courts).map(span => Stretch {
     game: game.name,
     from: game.plays[span.start],
     until: game.plays.get(span.end),
     teams: Side.all.map(side => TeamStretch {
       team: game.team(side).name,
-      problems: problems_in(span, game.plays, courts, side),
-      points: points_earned_in(span, game.plays, side),
+      problems: problems_in(span, game.plays, count.courts, side),
+      points: earned[Int(side)][span.start..span.end].sum(),
     }),
   })
 }
@@ -130,7 +131,7 @@ pub fn find(game: Game, courts: [Court]) -> List<Stretch> {
 pub proof fn nothing_left_out_is_rated(game: Game) {
   require game.has_rising_lines()
   claim if credit.count(game.plays) returns count {
-    every stretch in find(game, count.courts) {
+    every stretch in find(game, count) {
       every at, play in game.plays {
         if count.credits[at].lineup is not none {
           if play.action is :free_throw(_) {
@@ -147,23 +148,21 @@ pub proof fn nothing_left_out_is_rated(game: Game) {
 }
 
 fn problems_in(span: Span, plays: [Play], courts: [Court], side: Side) -> List<Problem> {
-  var problems = List<Problem>()
+  var problems = Set<Problem>()
   for at in span.start..span.end {
     problem = problem_with(courts[at].floor(side)) else continue
-    if is_played_on(plays, at) { problems.push_unique(problem) }
+    if is_played_on(plays, at) { problems.add(problem) }
   }
 
-  problems
+  problems.keys()
 }
 
-fn points_earned_in(span: Span, plays: [Play], side: Side) -> Int {
-  var points = 0
-  for at in span.start..plays.size {
-    // Free throws for a foul in the stretch may follow it, while the clock is still stopped.
-    if at >= span.end and plays[at].time != plays[span.end - 1].time { break }
-    if credit.earned_at(plays, at) is some(moment) and span.start <= moment < span.end {
-      points += plays[at].points_for(side)
-    }
+// Returns the points that this side earned at each position, so a foul has those of its free
+// throws.
+fn points_earned(plays: [Play], earned_at: [Size?], side: Side) -> List<Int> {
+  var points = List.filled(plays.size, 0)
+  for at, play in plays {
+    if earned_at[at] is some(moment) { points[moment] += play.points_for(side) }
   }
 
   points
