@@ -40,9 +40,11 @@ test "technical and flagrant fouls are shot in order" {
   expect fouls_in([foul, "A,sub,f,e", foul, throw, throw]) == [0, 2]
 }
 
-test "a second trip takes the personal foul that's still unused" {
-  throw = "A,ft_made,a,1/1"
-  expect fouls_in(["B,foul,v,", "B,foul,w,", throw, throw]) == [1, 0]
+test "two fouls that are called before either is shot are shot in order" {
+  expect fouls_in([
+    "B,foul,v,", "A,sub,f,e", "B,foul,w,", "A,ft_miss,a,1/2", "A,ft_miss,a,2/2", "A,ft_made,f,1/2",
+    "A,ft_made,f,2/2",
+  ]) == [0, 0, 2, 2]
 }
 
 test "a trip with no foul left shares the foul of the trip before it" {
@@ -52,8 +54,7 @@ test "a trip with no foul left shares the foul of the trip before it" {
   expect fouls_in([foul, throw, "A,sub,f,e", "A,ft_miss,a,1/2 {kind}", "A,ft_made,a,2/2 {kind}"])
     == [0, 0, 0]
 
-  expected: List<Int?> = if kind == "personal" { [1, 0, 0] } else { [0, 1, 1] }
-  expect fouls_in([foul, foul, throw, throw, throw]) == expected
+  expect fouls_in([foul, foul, throw, throw, throw]) == [0, 1, 1]
 }
 
 test "a trip doesn't share a foul from an earlier stoppage" {
@@ -63,6 +64,7 @@ test "a trip doesn't share a foul from an earlier stoppage" {
 
 test "a trip whose first shot wasn't logged still finds its foul" {
   expect fouls_in(["B,foul,v,", "A,ft_made,a,2/2"]) == [0]
+  expect fouls_in(["B,foul,v,", "A,ft_made,a,1/1", "B,foul,w,", "A,ft_made,b,2/2"]) == [0, 2]
 }
 
 test "an unrelated foul doesn't stand in for a missing one" {
