@@ -1,3 +1,4 @@
+import ./games { Attempt }
 import ./helpers { plays_of }
 
 // For each free throw in one stoppage, returns which of these rows is its foul.
@@ -71,4 +72,33 @@ test "an unrelated foul doesn't stand in for a missing one" {
   foul =
     each("2,5:01,B,foul,v,", "1,5:00,B,foul,v,", "2,5:00,A,foul,a,", "2,5:00,B,foul,v,technical")
   expect earned_at(plays_of([foul, "2,5:00,A,ft_made,a,1/1", "2,5:00,B,foul,w,"]))[3] is none
+}
+
+// `idle_foul` awards nothing. `lone_trip` is a foul and all its free throws but the first, which
+// the scorer missed.
+type Call = foul(attempts: Attempt) | shoot | idle_foul | lone_trip
+
+test "each free throw gets the foul that really awarded it" (kind: FoulKind, calls: List<Call>) {
+  var rows = List<Text>(), owed = Deque<(Int, Text)>(), truth = List<Int?>()
+  foul = "B,foul,v,{kind.name}"
+  for call in calls + List.filled(3 * calls.size, Call.shoot) {
+    match call {
+      :foul(attempts) => {
+        for attempt in 1..=attempts { owed.push_back((rows.size, "{attempt}/{attempts}")) }
+        rows.push(foul)
+      }
+      :shoot => if owed.pop_front() is some((row, detail)) {
+        rows.push("A,ft_made,a,{detail} {kind.name}")
+        truth.push(row)
+      }
+      // While free throws are owed, no reader could tell these two from other calls.
+      :idle_foul => if owed.is_empty() { rows.push("B,foul,v,personal") }
+      :lone_trip => if owed.is_empty() {
+        truth.push(rows.size)
+        rows += [foul, "A,ft_made,a,2/2 {kind.name}"]
+      }
+    }
+  }
+
+  expect fouls_in(rows.map(row => row[..])) == truth
 }
