@@ -19,7 +19,7 @@
 - Players stay on court from one period to the next, unless a `lineup` or `sub` row says otherwise.
 - A player who leaves without having been named is taken to be the `?` on court. If there's none, or the player who comes on is already there, the side is unknown until its next `lineup` row. Earlier plays aren't filled in afterward.
 - Names are compared exactly, apart from the spaces around them.
-- If a stoppage has several fouls of one kind, a trip to the line takes the latest unused personal foul, or the earliest unused technical or flagrant one. A trip with none left shares the foul of the trip before it.
+- If a stoppage has several fouls of one kind, its trips to the line take them in order. With more fouls than trips, they take the latest personal fouls, or the earliest technical or flagrant ones. A trip with none left shares the foul of the trip before it.
 - A rebound is ignored unless it follows a missed shot or a personal foul's missed last free throw. So is the shooting team's rebound of a missed technical, even if players change or foul in between. So is either team's rebound at 0:00, unless that team makes the period's next attempt.
 - A second trip to the line at the same stoppage continues the possession, even after a made last free throw or the other team's rebound.
 - A team that misses and then plays again, with no rebound logged, has kept its possession.

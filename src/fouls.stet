@@ -58,7 +58,44 @@ fn Award.free_throw_in(self, play: Play) -> FreeThrow? {
   if play.side == @side and throw.foul == @kind { throw } else { none }
 }
 
-// A stoppage can have several fouls, so this gives each trip to the line its own.
+fn starts_stoppage(plays: [Play], at: Size) -> Bool {
+  at == 0 or plays[at - 1].time != plays[at].time
+}
+
+// Returns the first free throw that the log has of each trip to the line.
+fn trip_starts(plays: [Play], award: Award) -> Set<Size> {
+  var starts = Set<Size>(), is_in_trip = false, has_new_foul = false
+  for at, play in plays {
+    if starts_stoppage(plays, at) { is_in_trip = false }
+    if award.is_given_by(play) and not is_in_trip { has_new_foul = true }
+    throw = award.free_throw_in(play) else continue
+    if throw.attempt == 1 or has_new_foul { starts.add(at) }
+    is_in_trip = throw.attempt < throw.attempts
+    has_new_foul = false
+  }
+
+  starts
+}
+
+// Many personal fouls award nothing. Returns those that are left if a stoppage's trips take the
+// latest that they can.
+fn idle_fouls(plays: [Play], award: Award, trips: Set<Size>) -> Set<Size> {
+  if award.kind is not :personal { return Set() }
+
+  var idle = Set<Size>(), unmatched_trips = 0
+  for at, play in reverse plays {
+    if trips.has(at) { unmatched_trips += 1 }
+    if award.is_given_by(play) {
+      if unmatched_trips == 0 { idle.add(at) } else { unmatched_trips -= 1 }
+    }
+
+    if starts_stoppage(plays, at) { unmatched_trips = 0 }
+  }
+
+  idle
+}
+
+// A stoppage can have several fouls, whose trips to the line are taken in order.
 fn match_fouls(edit moments: List<Size?>, plays: [Play], award: Award) {
   require moments.size == plays.size
   claim moments.size == plays.size
@@ -70,6 +107,8 @@ fn match_fouls(edit moments: List<Size?>, plays: [Play], award: Award) {
     }
   }
 
+  trips = trip_starts(plays, award)
+  idle = idle_fouls(plays, award, trips)
   var waiting = Deque<Size>(), current: Size? = none
   spec var start = 0
   for at, play in plays {
@@ -90,20 +129,19 @@ fn match_fouls(edit moments: List<Size?>, plays: [Play], award: Award) {
       every done in start..at { not award.is_given_by(plays[done]) }
     }
 
-    if at > 0 and plays[at - 1].time != play.time {
+    if starts_stoppage(plays, at) {
       waiting.clear()
       current = none
       spec start = at
     }
 
-    if award.is_given_by(play) { waiting.push_back(at) }
-    throw = award.free_throw_in(play) else continue
-    if (throw.attempt == 1 or current is none) and not waiting.is_empty() {
-      // Technical and flagrant fouls are shot in order. But many personal fouls award nothing, so
-      // it's the latest that sent the shooter to the line.
-      current = if award.kind is :personal { waiting.pop_back() } else { waiting.pop_front() }
+    if award.is_given_by(play) {
+      if waiting.last() is some(earlier) and idle.has(earlier) { waiting.pop_back() }
+      waiting.push_back(at)
     }
 
+    if award.free_throw_in(play) is none { continue }
+    if trips.has(at) or current is none { current = waiting.pop_front() else current }
     moments[at] = current
   }
 }
