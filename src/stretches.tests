@@ -37,3 +37,9 @@ test "a free throw is in the stretch that its foul is in" {
   expect stretch.teams[0].points == 2
   expect stretch.teams[1].problems == [Problem.impossible_substitution(5)]
 }
+
+test "a free throw with no foul is in the stretch that it's shot in" {
+  [stretch] = stretches_in(["1,9:00,A,made,a,2", "1,9:00,A,ft_made,a,1/1"], 3)
+    else panic("expected one stretch")
+  expect stretch.teams[0].points == 3
+}
