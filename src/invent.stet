@@ -22,7 +22,7 @@ pub type Group = (Text, List<Text>)
 pub data Invented {
   rows: Text = "",
   truth: Map<Group, Earned> = Map(),
-  points_without_foul: Map<Text, Int> = Map(),
+  points_without_foul: Map<Text, Int> = Map(),  // Those in a stretch are left out.
 }
 
 // How an attempt to score ended. After a flagrant foul, the ball is kept.
@@ -195,6 +195,10 @@ fn Simulation.free_throws(
 
     is_made = @rng.chance(0.76)
     if is_made { points += 1 }
+    if is_made and not is_logged and not @is_in_stretch() {
+      @played.points_without_foul.increment(club.title)
+    }
+
     event = if is_made { "ft_made" } else { "ft_miss" }
     @write(club, "{event},{player},{attempt}/{attempts} {kind}")
     if not is_made and attempt < attempts and @is_odd() { @dead_ball_rebound() }
@@ -202,10 +206,6 @@ fn Simulation.free_throws(
 
   @squads[Int(club)].score += points
   @record(lineup, Earned { points })
-  if not is_logged {
-    @played.points_without_foul.get_or_insert(club.title, 0) += points
-  }
-
   (lineup, is_made)
 }
 
@@ -242,8 +242,10 @@ fn Simulation.substitute(edit self, club: Club, shooter: Str = "") {
 
 fn Simulation.someone(edit self, club: Club) -> Text { @squads[Int(club)].players[@rng.below(5)] }
 
+fn Simulation.is_in_stretch(self) -> Bool { @squads.any(squad => squad.unseen is not none) }
+
 fn Simulation.lineup(self, club: Club) -> Group {
-  if @squads.any(squad => squad.unseen is not none) { return (club.title, []) }
+  if @is_in_stretch() { return (club.title, []) }
   (club.title, @squads[Int(club)].players[..5].sorted())
 }
 
