@@ -27,3 +27,4 @@
 - A lineup with no possessions, or a negative estimate, has no rating. Ratings round half to even, and Change is the difference of the two as shown.
 - Teams are listed in the log's order, and lineups by most counted possessions and then by their players' names. A lineup with nothing credited either way isn't listed, and nor is one whose only credits cancel, as a miss and its rebound do in the formula.
 - A gap that opens and closes between `lineup` or `sub` rows, with the clock stopped and nothing played, isn't a stretch.
+- A stretch's unassigned points include the free throws for its fouls, and any that are shot in it with no foul in the log.

@@ -157,13 +157,10 @@ fn problems_in(span: Span, plays: [Play], courts: [Court], side: Side) -> List<P
   problems.keys()
 }
 
-// Returns the points that this side earned at each position, so a foul has those of its free
-// throws.
+// Returns the points that this side earned at each position. A free throw's are at its foul, if the
+// log has one.
 fn points_earned(plays: [Play], earned_at: [Size?], side: Side) -> List<Int> {
   var points = List.filled(plays.size, 0)
-  for at, play in plays {
-    if earned_at[at] is some(moment) { points[moment] += play.points_for(side) }
-  }
-
+  for at, play in plays { points[earned_at[at] else at] += play.points_for(side) }
   points
 }
