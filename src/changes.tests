@@ -36,6 +36,30 @@ test "each other kind of change has its reason" {
     == ["shared_possession: abcde 0/-1.00, abcdf 0/1.00"]
 }
 
+test "a play with no points or possession to give isn't blamed for who got them" {
+  trip: List<Str> = ["1,8:00,B,foul,v,", "1,8:00,A,ft_made,a,1/2", "1,8:00,A,ft_made,a,2/2"]
+  stretch: List<Str> = [
+    "1,9:00,B,sub,?,z", "1,8:10,A,miss,a,2", "1,8:09,A,rebound,a,", "1,8:05,B,sub,z,?",
+  ]
+  expect changes_in(stretch + trip, 2) == ["free_throw_weight: abcde 0/0.12"]
+
+  putback: List<Str> = [
+    "1,9:00,B,foul,v,", "1,9:00,A,sub,f,e", "1,9:00,A,ft_miss,a,1/1", "1,8:59,A,made,f,2",
+  ]
+  expect changes_in(putback, 2) == ["free_throw_weight: abcdf 0/-0.44"]
+}
+
+test "a player's rebound that the formula overlooks isn't called nobody's" {
+  rows: List<Str> = [
+    "1,9:00,A,miss,a,2",
+    "1,9:00,B,foul,v,technical",
+    "1,9:00,A,ft_made,a,1/1 technical",
+    "1,9:00,A,rebound,b,",
+    "1,8:50,A,made,b,2",
+  ]
+  expect changes_in(rows, 3) == ["overlooked_rebound: abcde 0/-1.00", "technical: abcde 0/-0.44"]
+}
+
 // Rows in any order, which needn't make sense as basketball.
 type Row =
   | shot(is_made: Bool)
