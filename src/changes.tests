@@ -1,5 +1,7 @@
 import ./games { FoulKind }
 import ./helpers { compared, initials, log_of, starters }
+import ./invent
+import ./stretches { Stretch }
 
 // Describes each change that these rows cause, where A scores all the points.
 fn changes_in(rows: [Str], points: Int = 0) -> List<Text> {
@@ -60,6 +62,57 @@ test "a player's rebound that the formula overlooks isn't called nobody's" {
   expect changes_in(rows, 3) == ["overlooked_rebound: abcde 0/-1.00", "technical: abcde 0/-0.44"]
 }
 
+fn is_left_out(play: Play, stretches: [Stretch]) -> Bool {
+  stretches.any(
+    stretch => stretch.from.line <= play.line < (stretch.until?.line else play.line + 1)
+  )
+}
+
+// True if a reader of the report would find this reason in the plays that are shown with it.
+fn is_borne_out(reason: Reason, shown: [Play], stretches: [Stretch]) -> Bool {
+  fouls = shown.filter(play => play.action is :foul(_))
+  swaps = shown.filter(play => play.changes_players())
+  with_ball = shown.filter(play => not fouls.has(play) and not swaps.has(play))
+  for at, play in with_ball {
+    next = with_ball.get(at + 1)
+    has_credit = play.points() > 0 or next is none
+    is_throw = play.action is :free_throw(_)
+    is_technical = play.action is :free_throw(throw) and throw.foul is :technical
+    is_kept_miss = play.action is :shot(_) and not has_credit
+    is_rebounded = next is some(after) and after.action is :rebound and not after.player.is_empty()
+    has_foul_left_out = is_throw and fouls.any(foul => is_left_out(foul, stretches))
+    shows_it = match reason {
+      :lineup_at_foul => is_throw and has_credit and swaps.any(swap => swap.time == play.time)
+      :in_stretch => has_credit and (is_left_out(play, stretches) or has_foul_left_out)
+      :missing_foul => is_throw
+      :free_throw_weight => is_throw and not is_technical
+      :technical => is_technical
+      :unseen_rebound => is_kept_miss and not is_rebounded
+      :stray_rebound => play.action is :rebound and at == 0
+      :no_attempt => play.action is :rebound and next is none
+      :shared_possession => is_kept_miss and not swaps.is_empty()
+    }
+
+    if shows_it { return true }
+  }
+
+  false
+}
+
+fn expect_true_reasons(found: [Change], stretches: [Stretch]) {
+  for change in found {
+    expect not change.reasons.is_empty()
+    expect change.reasons.filter(reason => is_borne_out(reason, change.plays, stretches))
+      == change.reasons
+  }
+}
+
+test "each reason in an odd game is borne out by its plays" (seed: Int) {
+  set_time_limit(120s)
+  found = compared(invent.header + invent.game(seed, 1, oddity: 0.3).rows)
+  expect_true_reasons(found.changes, found.stretches)
+}
+
 // Rows in any order, which needn't make sense as basketball.
 type Row =
   | shot(is_made: Bool)
@@ -114,7 +167,7 @@ fn write_rows(rows: [(Bool, Row)]) -> (Text, Map<Text, Int>) {
 test "the changes explain the whole difference, and each has a reason" (rows: List<(Bool, Row)>) {
   (log, scores) = write_rows(rows)
   found = compared(log)
-  expect found.changes.all(change => not change.reasons.is_empty())
+  expect_true_reasons(found.changes, found.stretches)
 
   for name, team in found.teams {
     var explained = Map<Lineup?, Tally>()
