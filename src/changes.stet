@@ -9,16 +9,17 @@ import ./credit { Count, Credit, Measure, Tally }
 import ./games { Game, Play, Side }
 import ./possessions { Passage }
 
-pub table Reason    | text: Str {
-  lineup_at_foul    | "Free throws go to the lineup at the foul, not to the one that came on."
-  in_stretch        | "Play without five known players per side is left out."
-  missing_foul      | "A free throw has no foul in the log, so it's unassigned."
-  free_throw_weight | "The formula took each free throw for 0.44 of a possession."
-  technical         | "A technical free throw uses no possession."
-  unseen_rebound    | "The team kept the ball after a miss, but no player has the rebound."
-  stray_rebound     | "The formula subtracted a rebound of a dead ball."
-  no_attempt        | "The possession ended with no shot or turnover for the formula to count."
-  shared_possession | "The lineup changed during the possession, which counts for the last."
+pub table Reason     | text: Str {
+  lineup_at_foul     | "Free throws go to the lineup at the foul, not to the one that came on."
+  in_stretch         | "Play without five known players per side is left out."
+  missing_foul       | "A free throw has no foul in the log, so it's unassigned."
+  free_throw_weight  | "The formula took each free throw for 0.44 of a possession."
+  technical          | "A technical free throw uses no possession."
+  unseen_rebound     | "The team kept the ball after a miss, but no player has the rebound."
+  overlooked_rebound | "The formula didn't subtract a player's offensive rebound."
+  stray_rebound      | "The formula subtracted a rebound of a dead ball."
+  no_attempt         | "The possession ended with no shot or turnover for the formula to count."
+  shared_possession  | "The lineup changed during the possession, which counts for the last."
 }
 
 // `shifts` has the new credit minus the old, for each lineup where they differ.
@@ -136,7 +137,7 @@ fn reasons_for(passage: Passage, plays: [Play], count: Count, estimated: [Credit
     counted = count.credits[at]
     if count.earned_at[at] is none {
       reasons.add(:missing_foul)
-    } else if counted.lineup != estimated[at].lineup {
+    } else if counted.tally != Tally {} and counted.lineup != estimated[at].lineup {
       reasons.add(if counted.lineup is none { :in_stretch } else { :lineup_at_foul })
     }
 
@@ -146,7 +147,8 @@ fn reasons_for(passage: Passage, plays: [Play], count: Count, estimated: [Credit
       :shot(shot) if not shot.is_made and next is some(after) => {
         // The formula counts a miss, and relies on the same lineup's rebound to take it back.
         if estimated[after].tally.possessions >= 0 {
-          reasons.add(:unseen_rebound)
+          is_rebounded = plays[after].action is :rebound and not plays[after].player.is_empty()
+          reasons.add(if is_rebounded { :overlooked_rebound } else { :unseen_rebound })
         } else if estimated[after].lineup != estimated[at].lineup {
           reasons.add(:shared_possession)
         }

@@ -88,6 +88,7 @@ fn is_borne_out(reason: Reason, shown: [Play], stretches: [Stretch]) -> Bool {
       :free_throw_weight => is_throw and not is_technical
       :technical => is_technical
       :unseen_rebound => is_kept_miss and not is_rebounded
+      :overlooked_rebound => is_kept_miss and is_rebounded
       :stray_rebound => play.action is :rebound and at == 0
       :no_attempt => play.action is :rebound and next is none
       :shared_possession => is_kept_miss and not swaps.is_empty()
