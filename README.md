@@ -23,10 +23,10 @@ The first prints [games/scrimmage.txt](games/scrimmage.txt), where a change look
       +1 pts +0.56 poss  Ada; Bea; Cam; Dee; Eve
       -1 pts -0.44 poss  Ada; Bea; Cam; Dee; Fay
 
-It exits with 1 for a mistake in the log, such as plays that don't add up to the final score, and with 2 for a wrong command line or a failure to read or write. A season of 1,230 games takes about ten seconds.
+It exits with 1 for a mistake in the log, such as plays that don't add up to the final score, and with 2 for a wrong command line or a failure to read or write. A closed pipe ends it quietly. A season of 1,230 games takes about ten seconds.
 
 ## The log
-A log is a UTF-8 CSV file with the header `game,period,clock,team,event,player,detail`. It can hold many games, each with its rows together and in order. The clock counts down, as in `11:42` or `0:03.5`.
+A log is a UTF-8 CSV file with the header `game,period,clock,team,event,player,detail`. It can hold many games, each with its rows together and in order. The clock counts down, as in `11:42` or `0:03.5`. Give a foul, its free throws and any basket that they're a bonus for exactly the same period and clock.
 
 | event | player | detail |
 |-|-|-|
@@ -49,9 +49,10 @@ Proved, for any game that the reader returns:
 - **Points.** The new points of a team's lineups, plus its unassigned points, equal the sum of its final scores. A game that has been read is refused just when its plays miss a final score. What each play is worth is only tested.
 - **Who is on court.** Each side has the players of its last `lineup` row, as changed by its substitutions since, and is unknown after one that doesn't fit. They're a lineup just when they're five different, known players. That lineup has those five, and is the same in whatever order they're listed.
 - **Who gets a play.** A free throw is credited by the court at a foul that matches it, if its stoppage has one, and any other play by the court at that play. It goes to its own team's lineup if that court has five a side, and is otherwise unassigned. Choosing among several matching fouls is only tested.
-- **Offensive rebounds.** A miss, the team's own rebound and its next attempt in that period are one possession, unless the other team has the ball in between. No lineup is charged for that miss or that rebound. An attempt is a shot, a turnover or a free throw that isn't a technical's.
-- **Possessions.** Every attempt is in exactly one, which has only one team's attempts and rebounds from one period. None goes on past a turnover or the other team's attempt, or past a basket or a made last free throw unless a free throw follows at that stoppage or the foul was flagrant. What a defensive or dead-ball rebound does is only tested, and so is that a trip to the line, a bonus or a flagrant foul doesn't split a possession.
-- **Counting them.** Each possession is counted once, for whoever gets its last play, and nothing else is counted. If that play is a bonus with no foul, the proof allows either it or its basket, and choosing the basket is only tested.
+- **Offensive rebounds.** A miss and the team's next attempt in that period are one possession, unless the other team has a rebound or an attempt in between. No lineup is charged for that miss or for the team's rebound of it. An attempt is a shot, a turnover or a free throw that isn't a technical's.
+- **Possessions.** Every attempt is in exactly one, which has only one team's attempts and rebounds from one period. None goes on past a turnover or the other team's attempt, or past a basket or a made last free throw unless a free throw follows at that stoppage or the foul was flagrant. Telling a live rebound from a dead ball is only tested.
+- **Keeping the ball.** If the period's next attempt is the same team's, its possession goes on past a live rebound, a flagrant foul's free throw, or a personal foul's that isn't the last of its trip. It also goes on from a basket or a trip to more free throws at that stoppage.
+- **Counting them.** Each possession is counted once, for whoever gets its last play, and nothing else is counted. Nobody is charged for a rebound at 0:00. If the last play is a bonus with no foul, the proof allows either it or its basket, and choosing the basket is only tested.
 - **Totals.** A game adds to each lineup just the points and possessions that it's credited with, and to its old numbers just those that the old module gave for its plays. A rating is points over possessions to the nearest thousandth, with halves going to even.
 - **Stretches.** Whenever a play is made or the clock runs without five a side, that line of the log is in a reported stretch. No line with five a side is in one. No play in one counts for a lineup, apart from a free throw whose foul is outside it. A stretch's points and the problems that it names are only tested.
 - **Changes.** For each lineup, the gains and losses that are listed for a game add up to its whole difference between old and new, in points and in possessions. Which plays and reasons are shown with each is only tested.
@@ -61,4 +62,4 @@ The proofs about totals and changes take it that a game's two teams have differe
 
 Also only tested: the Python, fetching each game and its estimates from it, writing the report out, and that the old ratings in the report are those of the old module run by itself. Python's answers are checked against their types on every call.
 
-The new counts are tested against invented games too, whose inventor knows what each lineup really did. The tests have it add what the `invent` command leaves out: flagrant fouls, three-shot trips, dead-ball rebounds, and fouls and rebounds that the scorer missed.
+The new counts are tested against invented games too, whose inventor knows what each lineup really did. The tests have it add what the `invent` command leaves out: flagrant fouls, three-shot trips, technicals at a loose ball, dead-ball rebounds, and fouls and rebounds that the scorer missed.

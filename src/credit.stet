@@ -38,7 +38,7 @@ pub spec fn total(credits: [Credit], side: Side, lineup: Lineup?, measure: Measu
   credits.sum(given => given.amount_for(side, lineup, measure))
 }
 
-// A game as the new rules see it, with an item for each play in all but `passages`.
+// A game as the new rules see it, with a court, a deciding position and a credit for each play.
 pub data Count {
   courts: List<Court>,
   earned_at: List<Size?>,
