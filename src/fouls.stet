@@ -112,7 +112,6 @@ fn match_fouls(edit moments: List<Size?>, plays: [Play], award: Award) {
   var waiting = Deque<Size>(), current: Size? = none
   spec var start = 0
   for at, play in plays {
-    invariant moments.size == plays.size
     invariant every other in 0..plays.size {
       if other >= at or award.free_throw_in(plays[other]) is none {
         moments[other] == (old moments)[other]

@@ -156,7 +156,6 @@ fn next_attempts(plays: [Play]) -> List<Size?> {
   var found = List<Size?>.filled(plays.size, none), next: Size? = none
   for at in reverse 0..plays.size {
     invariant is_next_attempt(plays, at - 1, next)
-    invariant every done in at..plays.size { is_next_attempt(plays, done, found[done]) }
 
     found[at] = next
     match plays[at].action {
@@ -212,6 +211,8 @@ fn starts(plays: [Play]) -> List<Size?> {
   var found = List<Size?>(), start: Size = 0, latest: Size? = none
   for at in 0..plays.size {
     invariant found.size == at
+
+    // The open possession runs from `start` to `latest`.
     invariant if latest is some(last) {
       start <= last < at and same_side_and_period(plays[start], plays[last])
     }
