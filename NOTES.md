@@ -1,16 +1,7 @@
 # Notes
 
 ## Open questions
-- **Should a lineup be rated on defense too?** The spec says points per possession, so a rating is points scored per possession of the lineup's own.
-- **Who gets a possession that spans a substitution?** The lineup that's credited with its last play. Points stay with the lineup that earned them, so a lineup can have points from a possession that it isn't charged with.
-- **Should the old ratings leave out stretches without five a side?** They're shown as the old module gives them, so that analysts see the numbers they know, and those plays are listed among the changes. Its groups that aren't five known players are shown as unassigned.
-- **What if the plays don't add up to the final score?** The log is refused, since a missing basket means a missing possession too. The difference isn't hidden in the unassigned points.
-- **Is running out the clock a possession?** Only if the log shows the team with the ball, as a rebound with time left does. An inbound pass has no row, so it isn't counted.
 - **Should a play by someone who isn't on court start a stretch?** It doesn't. Only `lineup` and `sub` rows are checked, so after a substitution that the scorer missed, the newcomer's baskets count for the old five with no warning. Checking would catch that, but one misspelled shooter would then leave out the plays until the next `lineup` row.
-- **Is a side known again once an unnamed player leaves it?** It is, if that leaves five names. With a `?` on court, a leaver who is `?` or isn't among the others is taken for that player, so a misspelled or unseen leaver gets the wrong five rated. The alternative is to wait for a `lineup` row.
-- **May a basket, its foul and the free throws have different clocks?** They may not. A bonus whose foul is logged a second after its basket is an extra possession. A free throw that's logged a second after its foul is unassigned, and so is a technical that's shot in the next period. Allowing for drift needs a limit from the owner.
-- **Which league's free throws are these?** The log has no way to mark a one-and-one, or a personal foul after which the team keeps the ball. A rebound after a missed `1/2` is taken for a dead ball, and a team that plays on after a made `1/1` has a second possession.
-- **Which foul counts if one of several awarded nothing, as in a double technical?** The log doesn't say, so the rule below guesses. It only matters if players change between those fouls.
 
 ## Rules that must always hold
 1. The points credited to a team's lineups, plus its unassigned points, equal its final score.
@@ -22,7 +13,9 @@
 
 ## Other rules
 - Players stay on court from one period to the next, unless a `lineup` or `sub` row says otherwise.
-- A player who leaves without having been named is taken to be the `?` on court. If there's none, or the player who comes on is already there, the side is unknown until its next `lineup` row. Earlier plays aren't filled in afterward.
+- A possession that spans a substitution goes to the lineup that's credited with its last play. Points stay with the lineup that earned them, so a lineup can have points from a possession that it isn't charged with.
+- The old ratings are shown as the old module gives them, stretches included, and the plays that differ are listed among the changes. Its groups that aren't five known players are shown as unassigned.
+- A player who leaves without having been named is taken to be the `?` on court, and the side is known again if that leaves five names. If there's no `?`, or the player who comes on is already there, the side is unknown until its next `lineup` row. Earlier plays aren't filled in afterward.
 - Names are compared exactly, apart from the spaces around them.
 - If a stoppage has several fouls of one kind, its trips to the line take them in order. With more fouls than trips, they take the latest personal fouls, or the earliest technical or flagrant ones. A trip with none left shares the foul of the trip before it.
 - A rebound is ignored unless it follows a missed shot or a personal foul's missed last free throw. So is the shooting team's rebound of a missed technical, even if players change or foul in between. So is either team's rebound at 0:00, unless that team makes the period's next attempt.

@@ -38,11 +38,20 @@ A log is a UTF-8 CSV file with the header `game,period,clock,team,event,player,d
 | `rebound`, `turnover` | the player, or empty for the team | |
 | `final` | | the team's final score. A game ends with one for each team, which needs no period or clock |
 
+Log a one-and-one's first shot as `1/1` if it's missed, and as `1/2` if it's made. Log as `flagrant` any foul, other than a technical, whose shooters keep the ball, and mark its free throws `flagrant` too.
+
 ## How it counts
 - **The old estimate** is shots − players' offensive rebounds + turnovers + 0.44 × free throws, credited to whoever is on court.
 - **A possession ends** with a basket, a made last free throw, a turnover, a defensive rebound or the period. It goes on through an offensive rebound, a basket's bonus free throw, and a flagrant foul's free throws. A technical free throw is outside any possession.
 - **A free throw's foul** is an earlier one of its kind, by the other team, with the same period and clock. If there's none, the free throw is unassigned.
 - **While either side lacks exactly five known players,** both teams' points and possessions are unassigned.
+
+## Limits
+- A rating is for offense alone: points scored per possession of the lineup's own.
+- Running out the clock is a possession only if the log shows the team with the ball, as a rebound with time left does. An inbound pass has no row.
+- With a `?` on court, a leaver who is `?` or isn't among the others is taken for that player. So a misspelled or unseen leaver can get the wrong five rated.
+- Clocks must match exactly. A bonus whose foul is logged a second after its basket is an extra possession. A free throw that's logged a second after its foul is unassigned, and so is a technical that's shot in the next period.
+- The log doesn't say which foul awarded nothing, so a double technical can take a later technical's free throw. That only matters if the court changes between those fouls.
 
 ## What's proved, and what's tested
 Proved, for any game that the reader returns:

@@ -116,3 +116,9 @@ test "the other team's rebound between two trips at one stoppage is a dead ball"
     "1,9:00,A,ft_made,b,1/2 {each("personal", "flagrant")}",
   ]) == "0,2"
 }
+
+test "a one-and-one is counted rightly when it's logged as README.md says" {
+  rebound = "1,8:58,B,rebound,v,"
+  expect possessions_in(["1,9:00,A,ft_miss,a,1/1", rebound]) == "0 1"
+  expect possessions_in(["1,9:00,A,ft_made,a,1/2", "1,9:00,A,ft_miss,a,2/2", rebound]) == "0,1 2"
+}
