@@ -4,6 +4,7 @@ import ./helpers { log_of }
 
 const scrimmage: [u8] = embed "../games/scrimmage.csv"
 const scrimmage_report: [u8] = embed "../games/scrimmage.txt"
+const off_court_files = embed "../games/off_court/"
 
 fn with_tool(scene: fn()) {
   scenarios.run(main, autostart: false, files: [("scrimmage.csv", scrimmage)], scene)
@@ -14,6 +15,20 @@ test "a log is read from a file or from standard input" with scenarios {
     from_file = run_command("compare scrimmage.csv")
     expect from_file.exit_code == 0 and from_file.stdout.bytes == scrimmage_report
     expect run_command("compare -", input: scrimmage) == from_file
+  })
+}
+
+fn off_court_file(name: Str) -> List<u8> {
+  file = off_court_files.first_where(file => file.0 == name) else panic("no such sample")
+  file.1
+}
+
+test "the play is left out after someone who isn't on court turns up" with scenarios {
+  game =
+    each("basket", "foul", "free_throw", "rebound_after_leaving", "unknown_opponent", "unchecked")
+  with_tool(() => {
+    ran = run_command("compare -", input: off_court_file("{game}.csv"))
+    expect ran == CommandResult { stdout: off_court_file("{game}.txt").utf8_lossy() }
   })
 }
 
