@@ -1,5 +1,5 @@
 import ./games { FoulKind }
-import ./helpers { compared, initials, log_of, starters }
+import ./helpers { compared, initials, is_left_out, log_of, starters }
 import ./invent
 import ./stretches { Stretch }
 
@@ -60,12 +60,6 @@ test "a player's rebound that the formula overlooks isn't called nobody's" {
     "1,8:50,A,made,b,2",
   ]
   expect changes_in(rows, 3) == ["overlooked_rebound: abcde 0/-1.00", "technical: abcde 0/-0.44"]
-}
-
-fn is_left_out(play: Play, stretches: [Stretch]) -> Bool {
-  stretches.any(
-    stretch => stretch.from.line <= play.line < (stretch.until?.line else play.line + 1)
-  )
 }
 
 // True if a reader of the report would find this reason in the plays that are shown with it.

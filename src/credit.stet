@@ -64,6 +64,14 @@ spec fn is_due(plays: [Play], courts: [Court], at: Int, lineup: Lineup?) -> Bool
   }
 }
 
+// A shot, a rebound or a turnover that names its player can only be for a lineup that she's in.
+spec fn could_have_made(lineup: Lineup, play: Play) -> Bool {
+  play.action is not :shot(_) | :rebound | :turnover
+    or play.player == ""
+    or play.player == "?"
+    or lineup.players.has(play.player)
+}
+
 // A possession is counted at just one of its plays, and any other passage at none.
 spec fn is_counted_once(plays: [Play], passage: Passage, credits: [Credit]) -> Bool {
   opaque
@@ -111,6 +119,11 @@ pub fn count(plays: [Play]) -> Count {
   claim every passage in result.passages { possessions.has_fitting_plays(plays, passage) }
   claim every passage in result.passages { is_counted_once(plays, passage, result.credits) }
   claim charges_no_second_chance(plays, result.credits)
+
+  // No lineup is rated on what someone else did.
+  claim every at, play in plays {
+    if result.credits[at].lineup is some(five) { could_have_made(five, play) }
+  }
 
   // Nobody is charged for getting the ball when there's no time left to use it.
   claim every at, play in plays {

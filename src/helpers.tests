@@ -3,6 +3,7 @@ import ./comparison { Comparison }
 import ./court { Lineup }
 import ./games { Play }
 import ./old_module { GameLog }
+import ./stretches { Stretch }
 
 // Each row is the part from the period on, such as "1,5:00,A,made,a,2". The first is on line 2.
 pub fn log_of(rows: [Str], a_score: Int = 0, b_score: Int = 0) -> Text {
@@ -20,4 +21,10 @@ pub fn compared(log: Str) -> Comparison { comparison.of_log(GameLog.parse(log)) 
 
 pub fn initials(lineup: Lineup?) -> Text {
   if lineup is some(five) { five.players.join("") } else { "none" }
+}
+
+pub fn is_left_out(play: Play, stretches: [Stretch]) -> Bool {
+  stretches.any(
+    stretch => stretch.from.line <= play.line < (stretch.until?.line else play.line + 1)
+  )
 }

@@ -1,4 +1,7 @@
-import ./helpers { compared, log_of, starters }
+import random
+import ./helpers { compared, is_left_out, log_of, starters }
+import ./invent
+import ./old_module { GameLog }
 
 fn stretches_in(rows: [Str], a_score: Int = 0) -> List<Stretch> {
   compared(log_of(rows, a_score)).stretches
@@ -42,4 +45,24 @@ test "a free throw with no foul is in the stretch that it's shot in" {
   [stretch] = stretches_in(["1,9:00,A,made,a,2", "1,9:00,A,ft_made,a,1/1"], 3)
     else panic("expected one stretch")
   expect stretch.teams[0].points == 3
+}
+
+test "when the scorer misses substitutions, each play that shows it is left out" (seed: Int) {
+  set_time_limit(120s)
+  var rng = random.new(seed), csv: Text = invent.header
+  for row in invent.game(seed, 1, oddity: 0.1).rows.lines() {
+    if not (row.contains(",sub,") and rng.chance(0.2)) { csv.add("{row}\n") }
+  }
+
+  // The old module lists who is on court by the lineup and sub rows alone.
+  log = GameLog.parse(csv)
+  listed = log.estimates(0)
+  reported = compared(csv).stretches
+  for at, play in log.game(0).plays {
+    if play.player.is_empty() or play.changes_players() or play.action is :foul(:technical) {
+      continue
+    }
+
+    if not listed[at].players.has(play.player) { expect is_left_out(play, reported) }
+  }
 }
