@@ -1,7 +1,7 @@
 # Notes
 
 ## Open questions
-- **Should a play by someone who isn't on court start a stretch?** It doesn't. Only `lineup` and `sub` rows are checked, so after a substitution that the scorer missed, the newcomer's baskets count for the old five with no warning. Checking would catch that, but one misspelled shooter would then leave out the plays until the next `lineup` row.
+None.
 
 ## Rules that must always hold
 1. The points credited to a team's lineups, plus its unassigned points, equal its final score.
@@ -10,6 +10,8 @@
 4. A stretch without exactly five known players per side is reported, and nothing in it counts toward a new rating.
 5. The plays that are listed explain the whole difference between a lineup's old and new numbers.
 6. The old ratings are the ones that the old module gives.
+7. In the new ratings, no lineup is credited with a field goal attempt, rebound or turnover by a named player who isn't one of its five.
+8. Checking the players changes nothing in the report of a log whose checked players are all on court.
 
 ## Other rules
 - Players stay on court from one period to the next, unless a `lineup` or `sub` row says otherwise.

@@ -45,8 +45,11 @@ Log a one-and-one's first shot as `1/1` if it's missed, and as `1/2` if it's mad
 - **A possession ends** with a basket, a made last free throw, a turnover, a defensive rebound or the period. It goes on through an offensive rebound, a basket's bonus free throw, and a flagrant foul's free throws. A technical free throw is outside any possession.
 - **A free throw's foul** is an earlier one of its kind, by the other team, with the same period and clock. If there's none, the free throw is unassigned.
 - **While either side lacks exactly five known players,** both teams' points and possessions are unassigned.
+- **A play by someone who isn't on court** makes a side of five known players unknown, from that row until the side's next `lineup` row. Shots, free throws, rebounds, turnovers and fouls are checked, in the order of the rows, even at one clock. A technical foul isn't checked, and nor is a player who is empty or `?`. A free throw still goes by its foul, whoever shoots it.
 
 ## Limits
+- After a substitution that the scorer missed, the plays keep their credit until one names someone who isn't on court, since the log can't say when she came on. So those earlier plays can count for the wrong five.
+- One misspelled name leaves out the play, for both teams, until that side's next `lineup` row.
 - A rating is for offense alone: points scored per possession of the lineup's own.
 - Running out the clock is a possession only if the log shows the team with the ball, as a rebound with time left does. An inbound pass has no row.
 - With a `?` on court, a leaver who is `?` or isn't among the others is taken for that player. So a misspelled or unseen leaver can get the wrong five rated.
@@ -56,8 +59,9 @@ Log a one-and-one's first shot as `1/1` if it's missed, and as `1/2` if it's mad
 ## What's proved, and what's tested
 Proved, for any game that the reader returns:
 - **Points.** The new points of a team's lineups, plus its unassigned points, equal the sum of its final scores. A game that has been read is refused just when its plays miss a final score. What each play is worth is only tested.
-- **Who is on court.** Each side has the players of its last `lineup` row, as changed by its substitutions since, and is unknown after one that doesn't fit. They're a lineup just when they're five different, known players. That lineup has those five, and is the same in whatever order they're listed.
+- **Who is on court.** Each side has the players of its last `lineup` row, as changed by its substitutions since, and is unknown after one that doesn't fit. A side of five known players is unknown from a checked play that names someone else, and no other play changes a side. Its players are a lineup just when they're five different, known players. That lineup has those five, and is the same in whatever order they're listed.
 - **Who gets a play.** A free throw is credited by the court at a foul that matches it, if its stoppage has one, and any other play by the court at that play. It goes to its own team's lineup if that court has five a side, and is otherwise unassigned. Choosing among several matching fouls is only tested.
+- **Nobody else's play.** In the new ratings, a field goal attempt, a rebound or a turnover that names its player never goes to a lineup that she isn't in.
 - **Offensive rebounds.** A miss and the team's next attempt in that period are one possession, unless the other team has a rebound or an attempt in between. No lineup is charged for that miss or for the team's rebound of it. An attempt is a shot, a turnover or a free throw that isn't a technical's.
 - **Possessions.** Every attempt is in exactly one, which has only one team's attempts and rebounds from one period. None goes on past a turnover or the other team's attempt, or past a basket or a made last free throw unless a free throw follows at that stoppage or the foul was flagrant. Telling a live rebound from a dead ball is only tested.
 - **Keeping the ball.** If the period's next attempt is the same team's, its possession goes on past a live rebound, a flagrant foul's free throw, or a personal foul's that isn't the last of its trip. It also goes on from a basket or a trip to more free throws at that stoppage.
@@ -71,4 +75,4 @@ The proofs about totals and changes take it that a game's two teams have differe
 
 Also only tested: the Python, fetching each game and its estimates from it, writing the report out, and that the old ratings in the report are those of the old module run by itself. Python's answers are checked against their types on every call.
 
-The new counts are tested against invented games too, whose inventor knows what each lineup really did. The tests have it add what the `invent` command leaves out: flagrant fouls, three-shot trips, technicals at a loose ball, dead-ball rebounds, and fouls and rebounds that the scorer missed.
+The new counts are tested against invented games too, whose inventor knows what each lineup really did. The tests have it add what the `invent` command leaves out: flagrant fouls, three-shot trips, technicals at a loose ball, dead-ball rebounds, and fouls and rebounds that the scorer missed. Another test drops substitutions from those games, and expects every checked play by an unlisted player to be in a stretch.

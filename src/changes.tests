@@ -116,6 +116,7 @@ type Row =
   | other(Other)
   | next_second
   | next_period
+  | next_player
 
 table Other    | text: Str {
   rebound      | "rebound,a,"
@@ -132,23 +133,29 @@ table Other    | text: Str {
 fn write_rows(rows: [(Bool, Row)]) -> (Text, Map<Text, Int>) {
   var lines: List<Text> = ["1,99:00,A,lineup,,a;b;c;d;e", "1,99:00,B,lineup,,a;b;c;d;e"]
   var scores: Map<Text, Int> = Map.of_pairs([("A", 0), ("B", 0)]), period = 1, seconds = 99 * 60
+  var player = "a"
   for (is_a, row) in rows {
     team = if is_a { "A" } else { "B" }
     if row is :shot(true) { scores[team] += 3 }
     if row is :free_throw(true, _, _) { scores[team] += 1 }
     event: Text = match row {
-      :shot(is_made) => if is_made { "made,a,3" } else { "miss,a,3" }
+      :shot(is_made) => if is_made { "made,{player},3" } else { "miss,{player},3" }
       :free_throw(is_made, is_last, foul) => {
-        "ft_{if is_made { "made" } else { "miss" }},a,{if is_last { 2 } else { 1 }}/2 {foul.name}"
+        attempt = if is_last { 2 } else { 1 }
+        "ft_{if is_made { "made" } else { "miss" }},{player},{attempt}/2 {foul.name}"
       }
-      :foul(kind) => "foul,a,{kind.name}"
-      :other(other) => other.text
+      :foul(kind) => "foul,{player},{kind.name}"
+      :other(other) => other.text.replace(",a,", ",{player},")
       :next_second => {
         seconds -= 1
         continue
       }
       :next_period => {
         period += 1
+        continue
+      }
+      :next_player => {
+        player = if player == "a" { "f" } else { "a" }  // The reserve may not be on court.
         continue
       }
     }

@@ -39,6 +39,7 @@ pub type Floor =
   | unlisted
   | listed(players: List<Text?>)
   | contradicted(line: Size)  // The substitution on this line doesn't fit who was on court.
+  | outsider(line: Size, player: Text)  // The play on this line is by none of the five.
 
 pub fn Floor.lineup(self) -> Lineup? {
   claim (result is not none) == (self is :listed(players) and are_five_known(players))
@@ -56,8 +57,16 @@ fn Floor.after(self, play: Play) -> Floor {
       next = substituted(players, entering, leaving) else return :contradicted(play.line)
       :listed(next)
     }
+    _ if @is_missing_player_of(play) => :outsider(play.line, play.player)
     else => self
   }
+}
+
+// True if the play shows that these five known players aren't the ones on court.
+fn Floor.is_missing_player_of(self, play: Play) -> Bool {
+  // A coach or the bench can commit a technical foul.
+  if play.player is "" | "?" or play.action is :foul(:technical) { return false }
+  self is :listed(players) and not players.has(play.player) and @lineup() is not none
 }
 
 // Returns none if the substitution can't have happened.
@@ -89,12 +98,24 @@ pub fn Court.rated_lineup(self, side: Side) -> Lineup? {
   if @is_five_a_side() { @floor(side).lineup() } else { none }
 }
 
+// The row names a player who can only have done this from the court.
+spec fn puts_player_on_court(play: Play) -> Bool {
+  play.player != "" and play.player != "?" and match play.action {
+    :shot(_) | :free_throw(_) | :rebound | :turnover => true
+    :foul(kind) => kind is :personal | :flagrant
+    :lineup(_) | :substitution(_, _) => false
+  }
+}
+
 // How one of a side's own plays changes who it has on court.
 spec fn is_floor_after(before: Floor, play: Play, after: Floor) -> Bool {
   if play.action is :lineup(named) { return after is :listed(players) and players == named }
-  :substitution(entering, leaving) = play.action else return after == before
   :listed(players) = before else return after == before
+  if are_five_known(players) and puts_player_on_court(play) and not players.has(play.player) {
+    return after == :outsider(play.line, play.player)
+  }
 
+  :substitution(entering, leaving) = play.action else return after == before
   replaced = if players.has(leaving) { leaving } else { none }
   if not players.has(replaced) or (entering is not none and players.has(entering)) {
     return after == :contradicted(play.line)

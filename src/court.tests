@@ -32,3 +32,54 @@ test "an impossible substitution leaves the side unknown until its next lineup r
   expect lineup_after([impossible, "1,8:00,A,sub,h,a"]) == "none"
   expect lineup_after([impossible, "1,8:00,A,lineup,,a;b;c;d;f"]) == "abcdf"
 }
+
+const plays_by_f: [Str] = [
+  "made,f,2",
+  "miss,f,3",
+  "ft_made,f,1/2",
+  "ft_miss,f,2/2 flagrant",
+  "ft_made,f,1/1 technical",
+  "rebound,f,",
+  "turnover,f,",
+  "foul,f,",
+  "foul,f,flagrant",
+]
+
+test "a play by someone who isn't on court leaves the side unknown until its next lineup row" {
+  play = "1,9:00,A,{each(plays_by_f)}"
+  expect lineup_after([play], each(Side.all)) == "none"
+  expect lineup_after([play, "1,9:00,A,sub,f,e", "2,9:00,B,lineup,,v;w;x;y;z"]) == "none"
+  expect lineup_after([play, "1,9:00,A,lineup,,a;b;c;d;f"]) == "abcdf"
+}
+
+test "who is on court goes by the order of the rows, even at one clock" {
+  expect lineup_after(["1,9:00,A,sub,f,e", "1,9:00,A,{each(plays_by_f)}"]) == "abcdf"
+  expect lineup_after(["1,9:00,A,foul,e,", "1,9:00,A,sub,f,e"]) == "abcdf"
+  expect lineup_after(["1,9:00,A,sub,f,e", "1,9:00,A,foul,e,"]) == "none"
+}
+
+test "a misspelled player or an opponent isn't one of the five" {
+  expect lineup_after(["1,9:00,A,made,{each("E", "v", "a;b")},2"]) == "none"
+}
+
+test "a technical foul, or a play with no named player, isn't checked" {
+  expect lineup_after(["1,9:00,A,foul,f,technical"]) == "abcde"
+  unnamed = each(plays_by_f).replace(",f,", each(",,", ",?,"))
+  expect lineup_after(["1,9:00,A,{unnamed}"]) == "abcde"
+}
+
+test "a side is checked just when it's five known players, whatever its opponent is" {
+  unknown = each(
+    "lineup,,a;b;c;d",
+    "lineup,,a;b;c;d;e;g",
+    "lineup,,a;a;b;c;d",
+    "sub,?,e",
+    "sub,g,h",
+    "miss,g,2",
+  )
+  own = follow(plays_of(["1,9:00,A,{unknown}", "1,8:00,A,made,f,2"]))
+  expect own[3] == own[2]
+
+  opponent = follow(plays_of(["1,9:00,B,{unknown}", "1,8:00,A,made,f,2"]))
+  expect opponent[3] == Court { first: :outsider(5, "f"), second: opponent[2].second }
+}

@@ -22,7 +22,8 @@ pub type Action =
   | turnover
   | foul(FoulKind)
 
-// One row of the log. `player` is empty if the play is the whole team's.
+// One row of the log. `player` is empty if the play is the whole team's, and "?" if the log doesn't
+// know who made it.
 pub data Play { line: Size, time: GameTime, side: Side, player: Text, action: Action }
 
 pub data Team { name: Text, final_score: Size }

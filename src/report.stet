@@ -110,6 +110,7 @@ fn problem_text(problem: Problem) -> Text {
     :unknown_player => "a player on court is unknown"
     :repeated_player => "a player is listed twice"
     :impossible_substitution(at) => "the substitution on line {at} doesn't fit who was on court"
+    :outsider(at, player) => "the play on line {at} names {player}, who isn't on court"
   }
 }
 

@@ -27,6 +27,11 @@ test "a name can't send commands to the terminal" {
   expect not render(compared(log_of(rows))).contains("\x1b")
 }
 
+test "nor can the name of a player who isn't on court" {
+  report = render(compared(log_of(starters + ["1,8:00,A,miss,\x1b[2J,3"])))
+  expect report.contains("who isn't on court") and not report.contains("\x1b")
+}
+
 // Returns the report's rows for A's lineups, with one space between cells.
 fn lineup_rows(rows: [Str], a_score: Int = 0) -> List<Text> {
   render(compared(log_of(starters + rows, a_score)))

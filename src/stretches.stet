@@ -72,6 +72,7 @@ pub type Problem =
   | unknown_player
   | repeated_player
   | impossible_substitution(line: Size)
+  | outsider(line: Size, player: Text)
 
 fn problem_with(floor: Floor) -> Problem? {
   claim (result is none) == (floor is :listed(players) and court.are_five_known(players))
@@ -83,6 +84,7 @@ fn problem_with(floor: Floor) -> Problem? {
     :listed(players) if players.any(player => player is none) => :unknown_player
     :listed(_) => :repeated_player
     :contradicted(line) => :impossible_substitution(line)
+    :outsider(line, player) => :outsider(line, player)
   }
 }
 
