@@ -39,6 +39,30 @@ test "a mistake in the log is reported with its line" with scenarios {
   })
 }
 
+test "an unclosed quote is reported at its own row" with scenarios {
+  log = """
+    game,period,clock,team,event,player,detail
+    g,1,9:00,Herons,lineup,,Ada;Bea;Cam;Dee;Eve
+    g,1,9:00,Otters,lineup,,Max;Ned;Oli;Pat;Quin
+    g,1,8:40,Herons,made,"Ada,2
+    g,1,8:20,Otters,made,Max,2
+    g,,,Herons,final,,2
+    g,,,Otters,final,,2\n
+    """
+  with_tool(() => {
+    stderr = "lineups: line 4: invalid CSV: unexpected end of data\n"
+    expect run_command("compare -", input: log) == CommandResult { exit_code: 1, stderr }
+  })
+}
+
+test "a byte that isn't UTF-8 is reported at its line, however lines end" with scenarios {
+  log = log_of(["1,5:00,A,miss,a,2", "1,4:00,A,miss,#,2"]).replace("\n", each("\n", "\r\n", "\r"))
+  with_tool(() => {
+    expect run_command("compare -", input: log.bytes.replace("#", [0x8E]))
+      == CommandResult { exit_code: 1, stderr: "lineups: line 3: the text isn't UTF-8\n" }
+  })
+}
+
 test "a missing file or command exits with 2" with scenarios {
   with_tool(() => {
     expect run_command("compare x")
