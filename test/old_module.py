@@ -4,6 +4,7 @@
 import sys
 import unittest
 from decimal import Decimal
+from itertools import product
 from pathlib import Path
 
 sys.dont_write_bytecode = True
@@ -30,6 +31,10 @@ class Reader(unittest.TestCase):
     def test_reads_a_spreadsheet_export(self):
         data = "\r\n".join(["\ufeff" + HEADER, 'g,1,1:00,A,miss,"Roy, Jr.",2', *FINALS, ",,,,,,"])
         self.assertEqual(box_score.read_games(data.encode())[0].events[0].player, "Roy, Jr.")
+
+    def test_numbers_a_row_of_several_lines_by_its_last(self):
+        [game] = read('g,1,1:00,A,lineup,,"a;', 'b"', "g,1,1:00,A,miss,a,2", *FINALS)
+        self.assertEqual([event.line for event in game.events], [3, 4])
 
     def test_names_the_line_of_a_mistake(self):
         for rows, message in [
@@ -63,6 +68,46 @@ class Reader(unittest.TestCase):
         for data, message in [(b"", "line 1: expected the header"), (b"a\n\xff", "line 2: .*UTF-8")]:
             with self.assertRaisesRegex(box_score.LogError, message):
                 box_score.read_games(data)
+
+
+def sound_beginnings():
+    """Yields many starts of a log, each with the number of the line that comes next, and its line ending."""
+    rows = [
+        ["g,1,1:00,A,miss,a,2"],
+        [""],
+        [",,,,,,"],
+        ['g,1,1:00,A,lineup,,"a;', "", 'b"'],
+        ["g,1,1:00,A,miss,\xe9\x0b\x0c\x85\u2028z,2"],  # None of these characters ends a line.
+    ]
+    bodies = [[HEADER, *sum(chosen, [])] for count in range(4) for chosen in product(rows, repeat=count)]
+    for mark, lines, ending in product(["", "\ufeff"], [[], [""], *bodies], ["\n", "\r\n", "\r"]):
+        yield mark + "".join(line + ending for line in lines), len(lines) + 1, ending
+    yield f"{HEADER}\r\r\n\n\r", 5, "\n"
+
+
+class RefusedLine(unittest.TestCase):
+    def assert_refused(self, data, line, message):
+        with self.assertRaises(box_score.LogError) as refusal:
+            box_score.read_games(data)
+        self.assertRegex(str(refusal.exception), f"^line {line}: {message}", data[:200])
+
+    def test_invalid_csv_is_where_its_row_begins(self):
+        unclosed, sound = 'g,1,1:00,A,miss,"a,2', "g,1,1:00,A,miss,a,2"
+        for (start, line, ending), rest in product(sound_beginnings(), [
+            ['g,1,1:00,A,miss,"a"b,2', sound],
+            [unclosed],
+            [unclosed, "", sound],
+            [unclosed, sound, 'g,1,1:00,A,miss,"Roy, Jr.",2', sound],
+            [unclosed, *[sound] * 7000],  # The csv module gives up on a cell this long.
+        ]):
+            self.assert_refused((start + ending.join(rest)).encode(), line, "invalid CSV")
+
+    def test_a_bad_byte_is_on_its_own_line(self):
+        for (start, line, ending), before, bad in product(
+            sound_beginnings(), [[""], ["g,1,1:00,A,miss,a"], ['g,1,1:00,A,lineup,,"a;', "b"]], [b"\x8e", b"\xc3"]
+        ):
+            data = (start + ending.join(before)).encode() + bad + ending.encode() + bad
+            self.assert_refused(data, line + len(before) - 1, "the text isn't UTF-8")
 
 
 class Estimate(unittest.TestCase):
