@@ -28,3 +28,4 @@ None.
 - Teams are listed in the log's order, and lineups by most counted possessions and then by their players' names. A lineup with nothing credited either way isn't listed, and nor is one whose only credits cancel, as a miss and its rebound do in the formula.
 - A gap that opens and closes between `lineup` or `sub` rows, with the clock stopped and nothing played, isn't a stretch.
 - A stretch's unassigned points include the free throws for its fouls, and any that are shot in it with no foul in the log.
+- A line ends in LF, CRLF or CR. An `invalid CSV` refusal names the line where the broken row begins, and text that isn't UTF-8 is refused at the line of its first bad byte. Anywhere else, a row with a quoted line break goes by its last line.

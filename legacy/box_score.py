@@ -81,16 +81,19 @@ def _rows(data):
     try:
         text = data.decode("utf-8").removeprefix("\ufeff")
     except UnicodeDecodeError as error:
-        raise LogError(data.count(b"\n", 0, error.start) + 1, "the text isn't UTF-8") from None
+        line_endings = re.findall(rb"\r\n?|\n", data[: error.start])
+        raise LogError(len(line_endings) + 1, "the text isn't UTF-8") from None
 
     reader = csv.reader(io.StringIO(text, newline=""), strict=True)
+    row_start = 1
     try:
         for row in reader:
             cells = [cell.strip() for cell in row]
             if any(cells):
                 yield reader.line_num, cells
+            row_start = reader.line_num + 1
     except csv.Error as error:
-        raise LogError(reader.line_num, f"invalid CSV: {error}") from None
+        raise LogError(row_start, f"invalid CSV: {error}") from None
 
 
 def _add_row(game, line, period, clock, team, kind, player, detail):
