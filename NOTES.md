@@ -1,17 +1,17 @@
 # Notes
 
 ## Open questions
-None.
+- **Who gets the possession if someone who isn't on court scores, and the bonus's foul is logged before the basket?** The listed five. The basket is unassigned, but the free throw goes by its foul, which is before the stretch, and a possession goes with its last play. With the basket logged first, all of it is unassigned.
 
 ## Rules that must always hold
 1. The points credited to a team's lineups, plus its unassigned points, equal its final score.
 2. A free throw counts for the five who were on court at the foul, whoever has come on since.
 3. An offensive rebound continues the same possession.
-4. A stretch without exactly five known players per side is reported, and nothing in it counts toward a new rating.
+4. A stretch without exactly five known players per side is reported, and nothing in it counts toward a new rating. A free throw goes by its foul, as in rule 2.
 5. The plays that are listed explain the whole difference between a lineup's old and new numbers.
 6. The old ratings are the ones that the old module gives.
 7. In the new ratings, no lineup is credited with a field goal attempt, rebound or turnover by a named player who isn't one of its five.
-8. Checking the players changes nothing in the report of a log whose checked players are all on court.
+8. A play never makes a side unknown if its player is on court, or isn't checked.
 
 ## Other rules
 - Players stay on court from one period to the next, unless a `lineup` or `sub` row says otherwise.

@@ -48,7 +48,7 @@ Log a one-and-one's first shot as `1/1` if it's missed, and as `1/2` if it's mad
 - **A play by someone who isn't on court** makes a side of five known players unknown, from that row until the side's next `lineup` row. Shots, free throws, rebounds, turnovers and fouls are checked, in the order of the rows, even at one clock. A technical foul isn't checked, and nor is a player who is empty or `?`. A free throw still goes by its foul, whoever shoots it.
 
 ## Limits
-- After a substitution that the scorer missed, the plays keep their credit until one names someone who isn't on court, since the log can't say when she came on. So those earlier plays can count for the wrong five.
+- After a substitution that the scorer missed, the plays before the row that reveals it keep their credit, since the log can't say when the player came on. So they can count for the wrong five.
 - One misspelled name leaves out the play, for both teams, until that side's next `lineup` row.
 - A rating is for offense alone: points scored per possession of the lineup's own.
 - Running out the clock is a possession only if the log shows the team with the ball, as a rebound with time left does. An inbound pass has no row.
@@ -61,7 +61,7 @@ Proved, for any game that the reader returns:
 - **Points.** The new points of a team's lineups, plus its unassigned points, equal the sum of its final scores. A game that has been read is refused just when its plays miss a final score. What each play is worth is only tested.
 - **Who is on court.** Each side has the players of its last `lineup` row, as changed by its substitutions since, and is unknown after one that doesn't fit. A side of five known players is unknown from a checked play that names someone else, and no other play changes a side. Its players are a lineup just when they're five different, known players. That lineup has those five, and is the same in whatever order they're listed.
 - **Who gets a play.** A free throw is credited by the court at a foul that matches it, if its stoppage has one, and any other play by the court at that play. It goes to its own team's lineup if that court has five a side, and is otherwise unassigned. Choosing among several matching fouls is only tested.
-- **Nobody else's play.** In the new ratings, a field goal attempt, a rebound or a turnover that names its player never goes to a lineup that she isn't in.
+- **Nobody else's play.** In the new ratings, a field goal attempt, a rebound or a turnover that names its player never goes to a lineup that she isn't in. The possession that it's part of still goes by its last play.
 - **Offensive rebounds.** A miss and the team's next attempt in that period are one possession, unless the other team has a rebound or an attempt in between. No lineup is charged for that miss or for the team's rebound of it. An attempt is a shot, a turnover or a free throw that isn't a technical's.
 - **Possessions.** Every attempt is in exactly one, which has only one team's attempts and rebounds from one period. None goes on past a turnover or the other team's attempt, or past a basket or a made last free throw unless a free throw follows at that stoppage or the foul was flagrant. Telling a live rebound from a dead ball is only tested.
 - **Keeping the ball.** If the period's next attempt is the same team's, its possession goes on past a live rebound, a flagrant foul's free throw, or a personal foul's that isn't the last of its trip. It also goes on from a basket or a trip to more free throws at that stoppage.

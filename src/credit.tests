@@ -63,3 +63,11 @@ test "a rebound at the buzzer doesn't move the possession to five who never had 
   expect credited(rows + [rebound]) == "abcde 1/0, abcde 0/1"
   expect credited(["1,1:00,A,lineup,,a;b;c;d;?"] + rows + [rebound]) == "none 1/0, none 0/1"
 }
+
+test "a bonus goes by its foul, even if the basket is by someone who isn't on court" {
+  basket = "1,9:00,A,made,f,2"
+  foul = "1,9:00,B,foul,v,"
+  throw = "1,9:00,A,ft_made,f,1/1"
+  expect credited([basket, foul, throw]) == "none 2/0, none 1/1"
+  expect credited([foul, basket, throw]) == "none 2/0, abcde 1/1"
+}
