@@ -1,7 +1,7 @@
 # Notes
 
 ## Open questions
-- **Who gets the possession if someone who isn't on court scores, and the bonus's foul is logged before the basket?** The listed five. The basket is unassigned, but the free throw goes by its foul, which is before the stretch, and a possession goes with its last play. With the basket logged first, all of it is unassigned.
+None.
 
 ## Rules that must always hold
 1. The points credited to a team's lineups, plus its unassigned points, equal its final score.
@@ -12,6 +12,9 @@
 6. The old ratings are the ones that the old module gives.
 7. In the new ratings, no lineup is credited with a field goal attempt, rebound or turnover by a named player who isn't one of its five.
 8. A play never makes a side unknown if its player is on court, or isn't checked.
+9. The points charged to a team's lineups, plus its unassigned Opp pts, equal its opponents' final scores. Its Opp poss likewise add up to their possessions against it.
+10. In `net`, every lineup's Pts and Poss, and the unassigned ones, are its New pts and New poss in `compare`.
+11. Each team has every tenth of a second of its games exactly once, in one lineup or unassigned.
 
 ## Other rules
 - Players stay on court from one period to the next, unless a `lineup` or `sub` row says otherwise.
@@ -24,8 +27,17 @@
 - A second trip to the line at the same stoppage continues the possession, even after a made last free throw or the other team's rebound.
 - A team that misses and then plays again, with no rebound logged, has kept its possession.
 - A possession that ends with a free throw whose foul is missing is unassigned too, unless that was a basket's bonus, shot at the same stoppage.
+- If someone who isn't on court scores, and the bonus's foul is logged before the basket, the basket is unassigned, but the free throw and the possession go to the five at the foul, and are charged to their opponents then. With the basket logged first, all of it is unassigned.
 - A lineup with no possessions, or a negative estimate, has no rating. Ratings round half to even, and Change is the difference of the two as shown.
-- Teams are listed in the log's order, and lineups by most counted possessions and then by their players' names. A lineup with nothing credited either way isn't listed, and nor is one whose only credits cancel, as a miss and its rebound do in the formula.
+- Teams are listed in the log's order. `compare` lists lineups by most counted possessions and then by their players' names. It leaves out a lineup with nothing credited either way, and one whose only credits cancel, as a miss and its rebound do in the formula.
+- Each point or possession that's credited to a lineup is charged to the five opponents on court at the moment that decided the credit, which for any free throw is its foul. What's unassigned for one team's offense is unassigned for the other's defense.
+- A period runs from its first row's clock to 0:00. The time from a row to the period's next row, or else to 0:00, goes to the two lineups on court after that row, or is unassigned for both if either side then lacks five known players.
+- A player's numbers are the sums for her team's listed lineups that include her. `Net without` is the Net of its other listed lineups, over all its games. Unassigned play counts neither with her nor without her.
+- `net` lists each lineup that has any time, or any points or possessions at either end, and with `--players`, each player in one of those. Rows go by most time and then by names. The `unassigned` row is always last, and has no ratings.
+- Net is Offense minus Defense as shown, and On-off is Net minus Net without as shown. Each is `-` if either of its parts is. Those three columns and `+/-` are signed, and zero has a plus.
+- Min is exact, and written like the clock, as in `3:41.5` or `2996:29`. Numbers in tables have no commas.
+- One name on two teams is two players.
+- A period with no rows has no time, and a `final` row's period and clock don't count.
 - A gap that opens and closes between `lineup` or `sub` rows, with the clock stopped and nothing played, isn't a stretch.
 - A stretch's unassigned points include the free throws for its fouls, and any that are shot in it with no foul in the log.
 - A line ends in LF, CRLF or CR. An `invalid CSV` refusal names the line where the broken row begins, and text that isn't UTF-8 is refused at the line of its first bad byte. Anywhere else, a row with a quoted line break goes by its last line.
