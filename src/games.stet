@@ -29,6 +29,10 @@ pub data Play { line: Size, time: GameTime, side: Side, player: Text, action: Ac
 pub data Team { name: Text, final_score: Size }
 pub data Game { name: Text, first: Team, second: Team, plays: List<Play> }
 
+pub fn Side.opponent(self) -> Side {
+  if self is :first { :second } else { :first }
+}
+
 pub fn Game.team(self, side: Side) -> read Team {
   if side is :first { @first } else { @second }
 }
