@@ -1,0 +1,87 @@
+// Shares out a game's time among the lineups that played it.
+import ./court { Court, Lineup }
+import ./games { Play, Side }
+
+// One team's time on court, in tenths of a second.
+pub type Timesheet {
+  pub readonly lineups: Map<Lineup, Int> = Map(),
+  pub readonly unassigned: Int = 0,
+}
+
+pub spec fn Timesheet.total(self) -> Int { @lineups.values().sum() + @unassigned }
+
+pub spec fn Timesheet.row(self, lineup: Lineup?) -> Int {
+  if lineup is some(five) { @lineups.get(five) else 0 } else { @unassigned }
+}
+
+// Each lineup has gained just the time after the rows that leave it on court against a known five,
+// and the time after any other row has gone to `unassigned`.
+pub spec fn Timesheet.has_gained(
+  self,
+  before: Timesheet,
+  plays: [Play],
+  courts: [Court],
+  side: Side,
+) -> Bool {
+  opaque
+  every lineup: Lineup? {
+    @row(lineup) == before.row(lineup) + time_for(plays, courts, side, lineup, plays.size)
+  }
+}
+
+pub fn Timesheet.tenths(self, lineup: Lineup) -> Int {
+  claim result == @row(lineup)
+
+  @lineups.get(lineup) else 0
+}
+
+pub fn Timesheet.add_game(edit self, plays: [Play], courts: [Court], side: Side) {
+  require courts.size == plays.size
+  claim @has_gained(old self, plays, courts, side)
+  claim @total() == (old self).total() + length(plays)
+
+  for at, on_court in courts {
+    tenths = tenths_after(plays, at)
+    if tenths == 0 { continue }
+    if on_court.rated_lineup(side) is some(lineup) {
+      @lineups[lineup] = @tenths(lineup) + tenths
+    } else {
+      @unassigned += tenths
+    }
+  }
+}
+
+fn tenths_after(plays: [Play], at: Size) -> Int {
+  now = plays[at].time
+  if plays.get(at + 1) is some(next) and next.time.period == now.period {
+    now.tenths_left - next.time.tenths_left
+  } else {
+    now.tenths_left
+  }
+}
+
+// The clock runs from a row's time to that of the period's next row, or else to 0:00.
+spec fn time_run(plays: [Play], at: Int) -> Int {
+  play = plays.get(at) else return 0
+  next = plays.get(at + 1) else return play.time.tenths_left
+  play.time.tenths_left
+    - if next.time.period == play.time.period { next.time.tenths_left } else { 0 }
+}
+
+// The time that the rows before `end` give this lineup.
+spec fn time_for(plays: [Play], courts: [Court], side: Side, lineup: Lineup?, end: Int) -> Int {
+  range_list(0, end).sum(at => {
+    is_on = courts.get(at) is some(on_court) and on_court.rated_lineup(side) == lineup
+    if is_on { time_run(plays, at) } else { 0 }
+  })
+}
+
+// A period runs from its first row's clock to 0:00.
+spec fn length_opened_at(plays: [Play], at: Int) -> Int {
+  play = plays.get(at) else return 0
+  if plays.get(at - 1)?.time.period == play.time.period { 0 } else { play.time.tenths_left }
+}
+
+pub spec fn length(plays: [Play]) -> Int {
+  range_list(0, plays.size).sum(at => length_opened_at(plays, at))
+}
