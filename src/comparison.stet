@@ -79,7 +79,7 @@ fn Comparison.add_game(edit self, game: Game, estimates: [Estimate]) {
   @changes.append(changes.find(game, count, estimated))
 }
 
-fn check_score(game: Game, side: Side) {
+pub fn check_score(game: Game, side: Side) {
   team = game.team(side)
   scored = game.points_scored(side)
   if scored != team.final_score { fail WrongScore { game: game.name, team, scored } }

@@ -38,6 +38,11 @@ pub spec fn total(credits: [Credit], side: Side, lineup: Lineup?, measure: Measu
   credits.sum(given => given.amount_for(side, lineup, measure))
 }
 
+// All that a side is given, whether it goes to a lineup or not.
+pub spec fn side_total(credits: [Credit], side: Side, measure: Measure) -> Int {
+  credits.sum(given => if given.side == side { given.tally.amount(measure) } else { 0 })
+}
+
 // A game as the new rules see it, with a court, a deciding position and a credit for each play.
 pub data Count {
   courts: List<Court>,

@@ -4,13 +4,16 @@ import ./credit { Count, Credit }
 import ./fouls
 import ./games { Play }
 
+pub spec fn are_opposite(credits: [Credit], charged: [Credit]) -> Bool {
+  charged.size == credits.size and every at, given in credits {
+    charged[at].side != given.side and charged[at].tally == given.tally
+  }
+}
+
 // Returns each play's credit as the other side sees it: the same points and possessions, charged to
 // the five that it had on court at the moment that decided the credit.
 pub fn charges(count: Count) -> List<Credit> {
-  claim result.size == count.credits.size
-  claim every at, given in count.credits {
-    result[at].side != given.side and result[at].tally == given.tally
-  }
+  claim are_opposite(count.credits, result)
 
   List.filled_by(count.credits.size, at => {
     given = count.credits[at]

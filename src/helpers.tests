@@ -2,6 +2,7 @@
 import ./comparison { Comparison }
 import ./court { Lineup }
 import ./games { Play }
+import ./net_ratings { NetRatings }
 import ./old_module { GameLog }
 import ./stretches { Stretch }
 
@@ -18,6 +19,8 @@ pub const starters: List<Str> = ["1,12:00,A,lineup,,a;b;c;d;e", "1,12:00,B,lineu
 pub fn plays_of(rows: [Str]) -> List<Play> { GameLog.parse(log_of(starters + rows)).game(0).plays }
 
 pub fn compared(log: Str) -> Comparison { comparison.of_log(GameLog.parse(log)) }
+
+pub fn net_rated(log: Str) -> NetRatings { net_ratings.of_log(GameLog.parse(log)) }
 
 pub fn initials(lineup: Lineup?) -> Text {
   if lineup is some(five) { five.players.join("") } else { "none" }

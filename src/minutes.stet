@@ -8,6 +8,8 @@ pub type Timesheet {
   pub readonly unassigned: Int = 0,
 }
 
+pub fn Timesheet.new() -> Timesheet { Timesheet {} }
+
 pub spec fn Timesheet.total(self) -> Int { @lineups.values().sum() + @unassigned }
 
 pub spec fn Timesheet.row(self, lineup: Lineup?) -> Int {

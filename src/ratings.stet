@@ -8,11 +8,13 @@ pub type Ledger {
   pub readonly unassigned: Tally = Tally {},
 }
 
-spec fn Ledger.points(self) -> Int {
-  @lineups.values().sum(tally => tally.points) + @unassigned.points
+pub fn Ledger.new() -> Ledger { Ledger {} }
+
+pub spec fn Ledger.total(self, measure: Measure) -> Int {
+  @lineups.values().sum(tally => tally.amount(measure)) + @unassigned.amount(measure)
 }
 
-spec fn Ledger.row(self, lineup: Lineup?) -> Tally {
+pub spec fn Ledger.row(self, lineup: Lineup?) -> Tally {
   if lineup is some(five) { @lineups.get(five) else Tally {} } else { @unassigned }
 }
 
@@ -35,7 +37,10 @@ pub fn Ledger.tally(self, lineup: Lineup) -> Tally {
 }
 
 fn Ledger.add(edit self, given: Credit) {
-  claim @points() == (old self).points() + given.tally.points
+  claim every measure: Measure {
+    @total(measure) == (old self).total(measure) + given.tally.amount(measure)
+  }
+
   claim every lineup: Lineup? {
     every measure: Measure {
       gain = given.amount_for(given.side, lineup, measure)
@@ -51,6 +56,22 @@ fn Ledger.add(edit self, given: Credit) {
   }
 }
 
+pub fn Ledger.add_side(edit self, credits: [Credit], side: Side) {
+  claim @has_gained(old self, credits, side)
+  claim every measure: Measure {
+    @total(measure) == (old self).total(measure) + credit.side_total(credits, side, measure)
+  }
+
+  for at, given in credits {
+    invariant @has_gained(old self, credits[..at], side)
+    invariant every measure: Measure {
+      @total(measure) == (old self).total(measure) + credit.side_total(credits[..at], side, measure)
+    }
+
+    if given.side == side { @add(given) }
+  }
+}
+
 // `score` is the sum of the final scores that the log gives for this team.
 pub type TeamRecord {
   pub readonly games: Int = 0,
@@ -59,7 +80,7 @@ pub type TeamRecord {
   pub readonly estimated: Ledger = Ledger {},
 }
   // The points credited to a team's lineups, plus its unassigned points, equal its final score.
-  claim @counted.points() == @score
+  claim @counted.total(:points) == @score
 
 pub fn TeamRecord.new() -> TeamRecord { TeamRecord {} }
 
@@ -77,19 +98,8 @@ pub fn TeamRecord.add_game(
   claim @counted.has_gained(old @counted, counted, side)
   claim @estimated.has_gained(old @estimated, estimated, side)
 
-  for at, given in counted {
-    invariant @counted.has_gained(old @counted, counted[..at], side)
-    invariant @counted.points() == @score + game.plays[..at].sum(play => play.points_for(side))
-
-    if given.side == side { @counted.add(given) }
-  }
-
-  for at, given in estimated {
-    invariant @estimated.has_gained(old @estimated, estimated[..at], side)
-
-    if given.side == side { @estimated.add(given) }
-  }
-
+  @counted.add_side(counted, side)
+  @estimated.add_side(estimated, side)
   @games += 1
   @score += game.team(side).final_score
 }
