@@ -16,12 +16,21 @@ table Club | title: Str | roster: Str {
 
 pub data Earned { points: Int = 0, possessions: Int = 0 }
 
-// A team and its sorted players, with no players for what should be unassigned.
-pub type Group = (Text, List<Text>)
+// One team's part in a stint. Its players are sorted, and there are none if it should be
+// unassigned.
+pub data Group { team: Text, players: List<Text>, earned: Earned = Earned {} }
+
+// The play between two changes of players, with a group for each club.
+pub data Stint { groups: List<Group>, seconds: Int = 0 }
+
+// The position of a game's first stint, which gets all that should be unassigned.
+const unassigned = 0
 
 pub data Invented {
   rows: Text = "",
-  truth: Map<Group, Earned> = Map(),
+  stints: List<Stint> = [
+    Stint { groups: Club.all.map(club => Group { team: club.title, players: [] }) },
+  ],
   points_without_foul: Map<Text, Int> = Map(),  // Those in a stretch are left out.
 }
 
@@ -78,6 +87,7 @@ fn Simulation.play_period(edit self, period: Int) {
     @write(club, "lineup,,{squad.players[..5].join(";")}")
   }
 
+  @start_stint()
   var offense = Club.all[period % 2]
   while @seconds_left > 0 {
     while @attack(offense) {}
@@ -87,13 +97,15 @@ fn Simulation.play_period(edit self, period: Int) {
 
 // Plays one attempt to score, and returns true if the same possession goes on.
 fn Simulation.attack(edit self, club: Club) -> Bool {
-  @seconds_left = max(@seconds_left - @rng.between(4, 22), 0)
+  seconds = min(@rng.between(4, 22), @seconds_left)
+  @seconds_left -= seconds
+  @played.stints[@stint()].seconds += seconds
   @has_foul_at_stoppage = false
   if @rng.chance(0.08) { @stop_play(club) }
   if @is_odd() { @technical() }
 
   player = @someone(club)
-  (lineup, ending) = match @rng.below(100) {
+  (stint, ending) = match @rng.below(100) {
     0..=12 => @turn_over(club, player)
     13..=22 => @draw_foul(club, player, if @is_odd() { 3 } else { 2 })
     else => @shoot(club, player)
@@ -103,7 +115,7 @@ fn Simulation.attack(edit self, club: Club) -> Bool {
 
   goes_on =
     @seconds_left > 0 and (ending is :kept or (ending is :missed and @rebound(club) == club))
-  if not goes_on { @record(lineup, Earned { possessions: 1 }) }
+  if not goes_on { @record(stint, club, Earned { possessions: 1 }) }
   goes_on
 }
 
@@ -130,10 +142,10 @@ fn Simulation.technical(edit self) {
   }
 }
 
-// This and the next two return who is charged if the possession ends here, and how the attempt
-// ended.
-fn Simulation.turn_over(edit self, club: Club, player: Str) -> (Group, Ending) {
-  lineup = @lineup(club)
+// This and the next two return the stint that gets the possession if it ends here, and how the
+// attempt ended.
+fn Simulation.turn_over(edit self, club: Club, player: Str) -> (Size, Ending) {
+  stint = @stint()
   @write(club, "turnover,{player},")
 
   // It may be a flagrant foul, whose free throws begin the other team's possession.
@@ -141,50 +153,51 @@ fn Simulation.turn_over(edit self, club: Club, player: Str) -> (Group, Ending) {
     _ = @flagrant(club.opponent(), @someone(club.opponent()), 2)
   }
 
-  (lineup, :handed_over)
+  (stint, :handed_over)
 }
 
-fn Simulation.shoot(edit self, club: Club, player: Str) -> (Group, Ending) {
-  lineup = @lineup(club)
+fn Simulation.shoot(edit self, club: Club, player: Str) -> (Size, Ending) {
+  stint = @stint()
   value = if @rng.chance(0.35) { 3 } else { 2 }
   is_made = @rng.chance(if value == 3 { 0.35 } else { 0.5 })
   @write(club, "{if is_made { "made" } else { "miss" }},{player},{value}")
-  if not is_made { return (lineup, :missed) }
+  if not is_made { return (stint, :missed) }
 
   @squads[Int(club)].score += value
-  @record(lineup, Earned { points: value })
-  if not (@rng.chance(0.06) or @is_odd()) { return (lineup, :handed_over) }
+  @record(stint, club, Earned { points: value })
+  if not (@rng.chance(0.06) or @is_odd()) { return (stint, :handed_over) }
 
   (_, ending) = @draw_foul(club, player, 1)
-  (lineup, ending)
+  (stint, ending)
 }
 
-fn Simulation.draw_foul(edit self, club: Club, player: Str, attempts: Int) -> (Group, Ending) {
+fn Simulation.draw_foul(edit self, club: Club, player: Str, attempts: Int) -> (Size, Ending) {
   if @is_odd() { return (@flagrant(club, player, attempts), :kept) }
-  (lineup, is_made) = @free_throws(club, player, attempts, "personal")
-  (lineup, if is_made { :handed_over } else { :missed })
+  (stint, is_made) = @free_throws(club, player, attempts, "personal")
+  (stint, if is_made { :handed_over } else { :missed })
 }
 
-fn Simulation.flagrant(edit self, club: Club, player: Str, attempts: Int) -> Group {
-  (lineup, is_made) = @free_throws(club, player, attempts, "flagrant")
+fn Simulation.flagrant(edit self, club: Club, player: Str, attempts: Int) -> Size {
+  (stint, is_made) = @free_throws(club, player, attempts, "flagrant")
   if not is_made and @is_odd() { @dead_ball_rebound() }
-  lineup
+  stint
 }
 
-// Plays a foul and its free throws. Returns who they count for, and whether the last one was made.
+// Plays a foul and its free throws. Returns the stint that they count in, and whether the last one
+// was made.
 fn Simulation.free_throws(
   edit self,
   club: Club,
   player: Str,
   attempts: Int,
   kind: Str,
-) -> (Group, Bool) {
+) -> (Size, Bool) {
   // If the stoppage had another foul in the log, no reader could tell that this one was missing.
   is_logged = @has_foul_at_stoppage or not @is_odd()
   if is_logged { @foul(club.opponent(), kind) }
 
   // This is taken now, before any substitution between free throws.
-  lineup: Group = if is_logged { @lineup(club) } else { (club.title, []) }
+  stint = if is_logged { @stint() } else { unassigned }
   var points = 0, is_made = false
   for attempt in 1..=attempts {
     for either in Club.all {
@@ -205,8 +218,8 @@ fn Simulation.free_throws(
   }
 
   @squads[Int(club)].score += points
-  @record(lineup, Earned { points })
-  (lineup, is_made)
+  @record(stint, club, Earned { points })
+  (stint, is_made)
 }
 
 // Returns the club that gets the ball.
@@ -238,20 +251,25 @@ fn Simulation.substitute(edit self, club: Club, shooter: Str = "") {
   if is_unseen { squad.unseen = squad.players[place] }
   entering: Text = if is_unseen { "?" } else { squad.players[place] }
   @write(club, "sub,{entering},{leaving}")
+  @start_stint()
 }
 
 fn Simulation.someone(edit self, club: Club) -> Text { @squads[Int(club)].players[@rng.below(5)] }
 
 fn Simulation.is_in_stretch(self) -> Bool { @squads.any(squad => squad.unseen is not none) }
 
-fn Simulation.lineup(self, club: Club) -> Group {
-  if @is_in_stretch() { return (club.title, []) }
-  (club.title, @squads[Int(club)].players[..5].sorted())
+fn Simulation.start_stint(edit self) {
+  groups =
+    @squads.map(squad => Group { team: squad.club.title, players: squad.players[..5].sorted() })
+  @played.stints.push(Stint { groups })
 }
 
-fn Simulation.record(edit self, lineup: Group, earned: Earned) {
-  if earned == Earned {} { return }
-  edit total = @played.truth.get_or_insert(lineup, Earned {})
+fn Simulation.stint(self) -> Size {
+  if @is_in_stretch() { unassigned } else { @played.stints.size - 1 }
+}
+
+fn Simulation.record(edit self, stint: Size, club: Club, earned: Earned) {
+  edit total = @played.stints[stint].groups[Int(club)].earned
   total.points += earned.points
   total.possessions += earned.possessions
 }
