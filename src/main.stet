@@ -1,4 +1,5 @@
 // lineups compare LOG
+// lineups net LOG
 // lineups invent [--games N] [--seed N]
 //
 // Rates basketball lineups by counted possessions, beside the older box score estimate.
@@ -7,12 +8,15 @@ import io
 import system
 import ./comparison { WrongScore }
 import ./invent
+import ./net_ratings
+import ./net_report
 import ./old_module { GameLog, InvalidLog }
 import ./report
 
 // Rates basketball lineups by points per possession.
 type Command =
   | compare(log: cli.FileOrDash)  // compare the old and new ratings for a log's games
+  | net(log: cli.FileOrDash)      // rate offense and defense, with minutes, by the new counts
   | invent(Invent)                // print a log of invented games
 
 type GameCount = Int where it >= 1
@@ -25,9 +29,17 @@ data Invent {
 Command is cli.Cli
 Invent is cli.Cli
 
+fn read_log(file: cli.FileOrDash) -> GameLog {
+  GameLog.parse(io.reader_or_stdin(file.path()).read_all())
+}
+
 fn compare(file: cli.FileOrDash) {
-  log = GameLog.parse(io.reader_or_stdin(file.path()).read_all())
-  text = report.render(comparison.of_log(log))
+  text = report.render(comparison.of_log(read_log(file)))
+  io.with_stdout(add => add(text))
+}
+
+fn print_net(file: cli.FileOrDash) {
+  text = net_report.render(net_ratings.of_log(read_log(file)))
   io.with_stdout(add => add(text))
 }
 
@@ -45,6 +57,7 @@ fn report_error(exit_code: u8, message: Str) -> u8 {
 fn run(command: Command) {
   match command {
     :compare(file) => compare(file)
+    :net(file) => print_net(file)
     :invent(options) => print_invented(options)
   }
 }

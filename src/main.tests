@@ -1,10 +1,11 @@
 // These tests run the real main, and the real Python, on a simulated machine.
-import server/scenarios { CommandResult, run_command }
+import server/scenarios { CommandResult, run_command, write_file }
 import ./helpers { log_of }
 
 const scrimmage: [u8] = embed "../games/scrimmage.csv"
 const scrimmage_report: [u8] = embed "../games/scrimmage.txt"
 const off_court_files = embed "../games/off_court/"
+const net_files = embed "../games/net/"
 
 fn with_tool(scene: fn()) {
   scenarios.run(main, autostart: false, files: [("scrimmage.csv", scrimmage)], scene)
@@ -29,6 +30,36 @@ test "the play is left out after someone who isn't on court turns up" with scena
   with_tool(() => {
     ran = run_command("compare -", input: off_court_file("{game}.csv"))
     expect ran == CommandResult { stdout: off_court_file("{game}.txt").utf8_lossy() }
+  })
+}
+
+fn net_file(name: Str) -> Text {
+  file = net_files.first_where(file => file.0 == name) else panic("no such sample")
+  file.1.utf8_lossy()
+}
+
+test "net rates each lineup at both ends" with scenarios {
+  game = each("free_throws", "periods", "stretches", "bonus", "two_games")
+  with_tool(() => {
+    expect run_command("net -", input: net_file("{game}.csv"))
+      == CommandResult { stdout: net_file("{game}.txt") }
+  })
+}
+
+test "net refuses a game whose plays miss its final score" with scenarios {
+  with_tool(() => {
+    write_file("log.csv", net_file("free_throws.csv").replace("Otters,final,,5", "Otters,final,,6"))
+    stderr = "lineups: game g: the plays of Otters add up to 5, but its final score is 6\n"
+    expect run_command("net log.csv") == CommandResult { exit_code: 1, stderr }
+  })
+}
+
+test "net refuses a log as compare does" with scenarios {
+  file = each("-", "missing.csv")
+  log = each("", log_of(["1,5:00,A,made,a,4"]), log_of(["1,5:00,A,made,a,2"], 3, 1))
+  with_tool(() => {
+    refused = run_command("compare {file}", input: log)
+    expect refused.exit_code != 0 and run_command("net {file}", input: log) == refused
   })
 }
 

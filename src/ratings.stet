@@ -122,3 +122,6 @@ pub fn rating(tally: Tally) -> Rating? {
   Rating.from_ratio(tally.points * 100, tally.possessions.units, :half_even)
     else panic("a log's points are too few to overflow a rating")
 }
+
+// This works on ratings as they're shown, so that a reader can check it by subtracting.
+pub fn difference(rated: Rating?, other: Rating?) -> Rating? { try rated - try other }

@@ -15,16 +15,11 @@ pub fn render(compared: Comparison) -> Text {
 
   var out = "RATINGS, in points per possession\n"
   for name, team in compared.teams {
-    out.add(
-      "\n" + line(
-        "{name}: {team.score.with_noun("point", "points")} in {team.games.with_noun("game", "games")}"
-      )
-    )
+    out.add("\n" + line(team_heading(name, team.score, team.games)))
     out.add(ratings_table(team))
   }
 
-  out.add("\nSTRETCHES LEFT OUT OF THE NEW RATINGS: {compared.stretches.size}\n")
-  for stretch in compared.stretches { out.add("\n" + stretch_text(stretch)) }
+  add_stretches(edit out, compared.stretches)
 
   out.add("\nPLAYS RESPONSIBLE FOR THE CHANGES, new minus old: {compared.changes.size}\n")
   for at, change in compared.changes {
@@ -36,14 +31,25 @@ pub fn render(compared: Comparison) -> Text {
   out
 }
 
-// Names come from the log, so they're made safe for a terminal.
-fn line(text: Str) -> Text { printf.replace_control_chars(text) + "\n" }
+pub fn team_heading(name: Str, score: Int, games: Int) -> Text {
+  "{name}: {score.with_noun("point", "points")} in {games.with_noun("game", "games")}"
+}
 
-fn lineup_name(lineup: Lineup?) -> Text {
+pub fn add_stretches(edit out: Text, left_out: [Stretch]) {
+  claim every stretch in left_out { out.contains(stretch_text(stretch)) }
+
+  out.add("\nSTRETCHES LEFT OUT OF THE NEW RATINGS: {left_out.size}\n")
+  for stretch in left_out { out.add("\n" + stretch_text(stretch)) }
+}
+
+// Names come from the log, so they're made safe for a terminal.
+pub fn line(text: Str) -> Text { printf.replace_control_chars(text) + "\n" }
+
+pub fn lineup_name(lineup: Lineup?) -> Text {
   if lineup is some(five) { five.players.join("; ") } else { "unassigned" }
 }
 
-fn signed(number: Str) -> Text {
+pub fn signed(number: Str) -> Text {
   if number.starts_with("-") { number } else { "+{number}" }
 }
 
@@ -70,12 +76,6 @@ fn ratings_table(team: TeamRecord) -> Text {
 fn ratings_row(lineup: Lineup?, estimated: Tally, counted: Tally) -> List<Text> {
   before = if lineup is none { none } else { ratings.rating(estimated) }
   after = if lineup is none { none } else { ratings.rating(counted) }
-  change: Text = if before is some(was) and after is some(now) {
-    signed("{now - was}")
-  } else {
-    "-"
-  }
-
   [
     lineup_name(lineup),
     "{estimated.points}",
@@ -84,15 +84,19 @@ fn ratings_row(lineup: Lineup?, estimated: Tally, counted: Tally) -> List<Text> 
     "{counted.points}",
     counted.possessions.text().without_trailing_zeros(),
     rating_text(after),
-    change,
+    difference_text(ratings.difference(after, before)),
   ]
 }
 
-fn rating_text(rating: Rating?) -> Text {
+pub fn rating_text(rating: Rating?) -> Text {
   if rating is some(known) { "{known}" } else { "-" }
 }
 
-fn stretch_text(stretch: Stretch) -> Text {
+pub fn difference_text(difference: Rating?) -> Text {
+  if difference is some(known) { signed("{known}") } else { "-" }
+}
+
+pub fn stretch_text(stretch: Stretch) -> Text {
   until: Text = if stretch.until is some(play) { place(play) } else { "the end of the game" }
   var out = line("{stretch.game}, from {place(stretch.from)} to {until}")
   for part in stretch.teams {
@@ -122,9 +126,11 @@ fn place(play: Play) -> Text {
   "period {play.time.period} at {clock(play.time)} (line {play.line})"
 }
 
-fn clock(time: GameTime) -> Text {
-  seconds = time.tenths_left / 10
-  tenths = time.tenths_left % 10
+fn clock(time: GameTime) -> Text { time_text(time.tenths_left) }
+
+pub fn time_text(total_tenths: Int) -> Text {
+  seconds = total_tenths / 10
+  tenths = total_tenths % 10
   whole = "{seconds / 60}:{(seconds % 60).zero_pad(2)}"
   if tenths == 0 { whole } else { "{whole}.{tenths}" }
 }

@@ -4,10 +4,19 @@ import ./credit { Count, Credit, Tally, credits_all_points }
 import ./defense
 import ./games { Game, Side }
 import ./minutes { Timesheet }
-import ./ratings { Ledger }
+import ./ratings { Ledger, Rating }
 
 // What was done in some time on court. `defense` has the opponents' points and possessions.
 pub data Totals { tenths: Int = 0, offense: Tally = Tally {}, defense: Tally = Tally {} }
+
+pub fn Totals.net(self) -> Rating? {
+  claim (result is none) == (@offense.possessions <= 0 or @defense.possessions <= 0)
+  claim if ratings.rating(@offense) is some(scored) and ratings.rating(@defense) is some(allowed) {
+    result is some(net) and net.units == scored.units - allowed.units
+  }
+
+  ratings.difference(ratings.rating(@offense), ratings.rating(@defense))
+}
 
 // `score` and `allowed` are the sums of the final scores that the log gives for this team and for
 // its opponents.

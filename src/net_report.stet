@@ -1,0 +1,56 @@
+// Writes net ratings out for an analyst to read.
+import unicode { Align }
+import ./net_ratings { NetRatings }
+import ./ratings
+import ./report { difference_text, line, lineup_name, rating_text, signed }
+import ./totals { NetRecord, Totals }
+
+pub fn render(rated: NetRatings) -> Text {
+  claim every stretch in rated.stretches { result.contains(report.stretch_text(stretch)) }
+
+  var out = "NET RATINGS, in points per possession\n"
+  for name, team in rated.teams {
+    heading = report.team_heading(name, team.score, team.games)
+    out.add("\n" + line("{heading}, {team.allowed.with_commas()} allowed"))
+    out.add(table_text(lineup_rows(team)))
+  }
+
+  report.add_stretches(edit out, rated.stretches)
+  out
+}
+
+// The first column has names, and the rest have numbers.
+fn table_text(rows: [List<Text>]) -> Text {
+  alignments = List<Align>.filled_by(rows[0].size, at => if at == 0 { :left } else { :right })
+  unicode.format_table(rows, alignments)
+}
+
+fn lineup_rows(team: NetRecord) -> List<List<Text>> {
+  var rows: List<List<Text>> = [headings("Lineup")]
+  for lineup in team.lineups() { rows.push(cells(lineup_name(lineup), team.totals(lineup))) }
+  rows.push(unassigned_cells(team))
+  rows
+}
+
+fn headings(first: Str) -> List<Text> {
+  [first, "Min", "Pts", "Poss", "Offense", "Opp pts", "Opp poss", "Defense", "Net", "+/-"]
+}
+
+fn unassigned_cells(team: NetRecord) -> List<Text> {
+  cells(lineup_name(none), team.totals(none), is_rated: false)
+}
+
+fn cells(name: Str, row: Totals, is_rated: Bool = true) -> List<Text> {
+  [
+    name,
+    report.time_text(row.tenths),
+    "{row.offense.points}",
+    row.offense.possessions.text().without_trailing_zeros(),
+    rating_text(if is_rated { ratings.rating(row.offense) } else { none }),
+    "{row.defense.points}",
+    row.defense.possessions.text().without_trailing_zeros(),
+    rating_text(if is_rated { ratings.rating(row.defense) } else { none }),
+    difference_text(if is_rated { row.net() } else { none }),
+    signed("{row.offense.points - row.defense.points}"),
+  ]
+}
