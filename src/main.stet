@@ -1,5 +1,5 @@
 // lineups compare LOG
-// lineups net LOG
+// lineups net LOG [--players]
 // lineups invent [--games N] [--seed N]
 //
 // Rates basketball lineups by counted possessions, beside the older box score estimate.
@@ -15,9 +15,13 @@ import ./report
 
 // Rates basketball lineups by points per possession.
 type Command =
-  | compare(log: cli.FileOrDash)  // compare the old and new ratings for a log's games
-  | net(log: cli.FileOrDash)      // rate offense and defense, with minutes, by the new counts
-  | invent(Invent)                // print a log of invented games
+  | compare(log: cli.FileOrDash)   // compare the old and new ratings for a log's games
+  | net(log: cli.FileOrDash, Net)  // rate offense and defense, with minutes, by the new counts
+  | invent(Invent)                 // print a log of invented games
+
+data Net {
+  players: Bool,  // list players in place of lineups, with their on-off
+}
 
 type GameCount = Int where it >= 1
 
@@ -27,6 +31,7 @@ data Invent {
 }
 
 Command is cli.Cli
+Net is cli.Cli
 Invent is cli.Cli
 
 fn read_log(file: cli.FileOrDash) -> GameLog {
@@ -38,8 +43,8 @@ fn compare(file: cli.FileOrDash) {
   io.with_stdout(add => add(text))
 }
 
-fn print_net(file: cli.FileOrDash) {
-  text = net_report.render(net_ratings.of_log(read_log(file)))
+fn print_net(file: cli.FileOrDash, options: Net) {
+  text = net_report.render(net_ratings.of_log(read_log(file)), by_player: options.players)
   io.with_stdout(add => add(text))
 }
 
@@ -57,7 +62,7 @@ fn report_error(exit_code: u8, message: Str) -> u8 {
 fn run(command: Command) {
   match command {
     :compare(file) => compare(file)
-    :net(file) => print_net(file)
+    :net(file, options) => print_net(file, options)
     :invent(options) => print_invented(options)
   }
 }

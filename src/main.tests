@@ -46,6 +46,14 @@ test "net rates each lineup at both ends" with scenarios {
   })
 }
 
+test "net --players rates each player, on and off the court" with scenarios {
+  game = each("two_games", "stretches")
+  with_tool(() => {
+    expect run_command("net - --players", input: net_file("{game}.csv"))
+      == CommandResult { stdout: net_file("{game}_players.txt") }
+  })
+}
+
 test "net refuses a game whose plays miss its final score" with scenarios {
   with_tool(() => {
     write_file("log.csv", net_file("free_throws.csv").replace("Otters,final,,5", "Otters,final,,6"))

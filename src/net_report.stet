@@ -1,18 +1,19 @@
 // Writes net ratings out for an analyst to read.
 import unicode { Align }
 import ./net_ratings { NetRatings }
+import ./players
 import ./ratings
 import ./report { difference_text, line, lineup_name, rating_text, signed }
 import ./totals { NetRecord, Totals }
 
-pub fn render(rated: NetRatings) -> Text {
+pub fn render(rated: NetRatings, by_player: Bool = false) -> Text {
   claim every stretch in rated.stretches { result.contains(report.stretch_text(stretch)) }
 
   var out = "NET RATINGS, in points per possession\n"
   for name, team in rated.teams {
     heading = report.team_heading(name, team.score, team.games)
     out.add("\n" + line("{heading}, {team.allowed.with_commas()} allowed"))
-    out.add(table_text(lineup_rows(team)))
+    out.add(table_text(if by_player { player_rows(team) } else { lineup_rows(team) }))
   }
 
   report.add_stretches(edit out, rated.stretches)
@@ -29,6 +30,17 @@ fn lineup_rows(team: NetRecord) -> List<List<Text>> {
   var rows: List<List<Text>> = [headings("Lineup")]
   for lineup in team.lineups() { rows.push(cells(lineup_name(lineup), team.totals(lineup))) }
   rows.push(unassigned_cells(team))
+  rows
+}
+
+fn player_rows(team: NetRecord) -> List<List<Text>> {
+  var rows: List<List<Text>> = [headings("Player") + ["Net without", "On-off"]]
+  for player in players.of_team(team) {
+    on_and_off: List<Text> = [difference_text(player.off.net()), difference_text(player.on_off())]
+    rows.push(cells(player.name, player.on) + on_and_off)
+  }
+
+  rows.push(unassigned_cells(team) + ["-", "-"])
   rows
 }
 

@@ -31,5 +31,5 @@ test "one point is singular" {
 
 test "a team's or a player's name can't send commands to the terminal" {
   log = log_of(starters + ["1,9:00,A,sub,\x1b[2J,e"]).replace(",B,", ",\x1b[2J,")
-  expect not render(net_rated(log)).contains("\x1b")
+  expect not render(net_rated(log), by_player: each(false, true)).contains("\x1b")
 }

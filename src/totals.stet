@@ -1,6 +1,6 @@
 // Adds up each team's offense, defense and time, by lineup, over any number of games.
 import ./court { Lineup }
-import ./credit { Count, Credit, Tally, credits_all_points }
+import ./credit { Count, Credit, Measure, Tally, credits_all_points }
 import ./defense
 import ./games { Game, Side }
 import ./minutes { Timesheet }
@@ -8,6 +8,33 @@ import ./ratings { Ledger, Rating }
 
 // What was done in some time on court. `defense` has the opponents' points and possessions.
 pub data Totals { tenths: Int = 0, offense: Tally = Tally {}, defense: Tally = Tally {} }
+
+// This lets one claim cover all five of a Totals' numbers.
+pub type Column = time | offense(Measure) | defense(Measure)
+
+pub spec fn Totals.amount(self, column: Column) -> Int {
+  match column {
+    :time => @tenths
+    :offense(measure) => @offense.amount(measure)
+    :defense(measure) => @defense.amount(measure)
+  }
+}
+
+pub fn Totals.plus(self, other: Totals) -> Totals {
+  Totals {
+    tenths: @tenths + other.tenths,
+    offense: @offense.plus(other.offense),
+    defense: @defense.plus(other.defense),
+  }
+}
+
+pub fn Totals.minus(self, other: Totals) -> Totals {
+  Totals {
+    tenths: @tenths - other.tenths,
+    offense: @offense.minus(other.offense),
+    defense: @defense.minus(other.defense),
+  }
+}
 
 pub fn Totals.net(self) -> Rating? {
   claim (result is none) == (@offense.possessions <= 0 or @defense.possessions <= 0)
