@@ -69,6 +69,18 @@ spec fn is_due(plays: [Play], courts: [Court], at: Int, lineup: Lineup?) -> Bool
   }
 }
 
+// Each credit is for its side's lineup on the court at its moment, and is unassigned if it has
+// none.
+pub spec fn are_decided_at(credits: [Credit], courts: [Court], moments: [Size?]) -> Bool {
+  credits.size <= moments.size and every at, given in credits {
+    if moments[at] is some(moment) {
+      moment < courts.size and given.lineup == courts[moment].rated_lineup(given.side)
+    } else {
+      given.lineup is none
+    }
+  }
+}
+
 // A shot, a rebound or a turnover that names its player can only be for a lineup that she's in.
 spec fn could_have_made(lineup: Lineup, play: Play) -> Bool {
   play.action is not :shot(_) | :rebound | :turnover
@@ -119,6 +131,8 @@ pub fn count(plays: [Play]) -> Count {
   claim credits_all_points(plays, result.credits)
   claim result.courts == court.follow(plays)
   claim every at in 0..plays.size { is_due(plays, result.courts, at, result.credits[at].lineup) }
+  claim fouls.are_earned_at(plays, result.earned_at)
+  claim are_decided_at(result.credits, result.courts, result.earned_at)
   claim result.passages == possessions.divide(plays)
   claim possessions.is_partition(result.passages, plays.size)
   claim every passage in result.passages { possessions.has_fitting_plays(plays, passage) }
@@ -144,6 +158,7 @@ pub fn count(plays: [Play]) -> Count {
   for at, play in plays {
     invariant credits_all_points(plays[..at], credits)
     invariant every done in 0..at { is_due(plays, courts, done, credits[done].lineup) }
+    invariant are_decided_at(credits, courts, earned_at)
     invariant every done in 0..at {
       credits[done].tally.possessions == if charged.has(done) { 1 } else { 0 }
     }

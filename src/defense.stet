@@ -1,8 +1,8 @@
 // Decides which lineup each play counts against.
 import ./court { Court, Lineup }
-import ./credit { Count, Credit }
+import ./credit { Count, Credit, Measure }
 import ./fouls
-import ./games { Play }
+import ./games { Play, Side }
 
 pub spec fn are_opposite(credits: [Credit], charged: [Credit]) -> Bool {
   charged.size == credits.size and every at, given in credits {
@@ -14,6 +14,7 @@ pub spec fn are_opposite(credits: [Credit], charged: [Credit]) -> Bool {
 // the five that it had on court at the moment that decided the credit.
 pub fn charges(count: Count) -> List<Credit> {
   claim are_opposite(count.credits, result)
+  claim credit.are_decided_at(result, count.courts, count.earned_at)
 
   List.filled_by(count.credits.size, at => {
     given = count.credits[at]
@@ -73,5 +74,14 @@ pub proof fn nobody_pays_for_anothers_foul(plays: [Play]) {
         }
       }
     }
+  }
+}
+
+// A side is charged with just what its opponents are given.
+pub proof fn charges_all_credits(credits: [Credit], charged: [Credit], side: Side) {
+  require are_opposite(credits, charged)
+  claim every measure: Measure {
+    credit.side_total(charged, side, measure)
+      == credit.side_total(credits, side.opponent(), measure)
   }
 }

@@ -43,6 +43,12 @@ pub fn Timesheet.add_game(edit self, plays: [Play], courts: [Court], side: Side)
   claim @total() == (old self).total() + length(plays)
 
   for at, on_court in courts {
+    invariant every lineup: Lineup? {
+      @row(lineup) == (old self).row(lineup) + time_for(plays, courts, side, lineup, at)
+    }
+
+    invariant @total() == (old self).total() + range_list(0, at).sum(done => time_run(plays, done))
+
     tenths = tenths_after(plays, at)
     if tenths == 0 { continue }
     if on_court.rated_lineup(side) is some(lineup) {
@@ -51,6 +57,8 @@ pub fn Timesheet.add_game(edit self, plays: [Play], courts: [Court], side: Side)
       @unassigned += tenths
     }
   }
+
+  proof rows_fill_periods(plays, plays.size)
 }
 
 fn tenths_after(plays: [Play], at: Size) -> Int {
@@ -86,4 +94,20 @@ spec fn length_opened_at(plays: [Play], at: Int) -> Int {
 
 pub spec fn length(plays: [Play]) -> Int {
   range_list(0, plays.size).sum(at => length_opened_at(plays, at))
+}
+
+// The rows before `end` have all the time of the periods that they open, but for what's still left
+// on the clock.
+proof fn rows_fill_periods(plays: [Play], end: Int) {
+  require 0 <= end <= plays.size
+  claim range_list(0, end).sum(at => time_run(plays, at))
+      + (if end < plays.size {
+        plays[end].time.tenths_left - length_opened_at(plays, end)
+      } else {
+        0
+      })
+    == range_list(0, end).sum(at => length_opened_at(plays, at))
+  decreases end
+
+  if end > 0 { rows_fill_periods(plays, end - 1) }
 }

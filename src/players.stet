@@ -45,17 +45,57 @@ pub fn of_team(team: NetRecord) -> List<Player> {
     }
   }
 
+  lineups = team.lineups()
   var whole = Totals {}, sums = Map<Text, Totals>()
-  for lineup in team.lineups() {
+  for at, lineup in lineups {
+    invariant every name: Text {
+      sums.has(name) == lineups[..at].any(five => five.players.has(name))
+    }
+
+    invariant every name: Text {
+      every column: Column {
+        on = sum_of(sums, name, column)
+        on == sum_where(team, lineups[..at], name, true, column)
+          and whole.amount(column) - on == sum_where(team, lineups[..at], name, false, column)
+      }
+    }
+
     row = team.totals(lineup)
     whole = whole.plus(row)
-    for name in lineup.players {
-      edit sum = sums.get_or_insert(name, Totals {})
-      sum = sum.plus(row)
-    }
+    add_to_each(edit sums, lineup, row)
   }
 
   var found = sums.map((name, on) => Player { name, on, off: whole.minus(on) })
   found.sort_by(player => (-player.on.tenths, player.name[..]))
   found
+}
+
+spec fn sum_of(sums: Map<Text, Totals>, name: Text, column: Column) -> Int {
+  if sums.get(name) is some(sum) { sum.amount(column) } else { 0 }
+}
+
+fn add_to_each(edit sums: Map<Text, Totals>, lineup: Lineup, row: Totals) {
+  claim has_gained(sums, old sums, lineup.players, row)
+
+  for at, name in lineup.players {
+    invariant has_gained(sums, old sums, lineup.players[..at], row)
+
+    edit sum = sums.get_or_insert(name, Totals {})
+    sum = sum.plus(row)
+  }
+}
+
+// Each of these players has gained the row once, and nobody else has changed.
+spec fn has_gained(
+  sums: Map<Text, Totals>,
+  before: Map<Text, Totals>,
+  names: [Text],
+  row: Totals,
+) -> Bool {
+  every name: Text {
+    sums.has(name) == (before.has(name) or names.has(name)) and every column: Column {
+      gain = if names.has(name) { row.amount(column) } else { 0 }
+      sum_of(sums, name, column) == sum_of(before, name, column) + gain
+    }
+  }
 }

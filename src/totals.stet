@@ -88,6 +88,9 @@ pub fn NetRecord.add_game(edit self, game: Game, side: Side, count: Count, charg
   proved require every either: Side { game.points_scored(either) == game.team(either).final_score }
   claim @has_gained(old self, game, side, count, charges)
 
+  prove credit.side_total(count.credits, side.opponent(), :points)
+    == game.points_scored(side.opponent())
+  proof defense.charges_all_credits(count.credits, charges, side)
   @offense.add_side(count.credits, side)
   @defense.add_side(charges, side)
   @time.add_game(game.plays, count.courts, side)
