@@ -1,6 +1,6 @@
 // Shares out a game's time among the lineups that played it.
 import ./court { Court, Lineup }
-import ./games { Play, Side }
+import ./games { GameTime, Play, Side }
 
 // One team's time on court, in tenths of a second.
 pub type Timesheet {
@@ -110,4 +110,43 @@ proof fn rows_fill_periods(plays: [Play], end: Int) {
   decreases end
 
   if end > 0 { rows_fill_periods(plays, end - 1) }
+}
+
+// The reader refuses a row that's earlier than the one before it.
+spec fn is_in_order(plays: [Play]) -> Bool {
+  every at, play in plays {
+    every earlier in 0..at {
+      before = plays[earlier].time
+      before.period < play.time.period
+        or (before.period == play.time.period and before.tenths_left >= play.time.tenths_left)
+    }
+  }
+}
+
+// The row is in the same period as `time`, and no later.
+spec fn is_logged_by(play: Play, time: GameTime) -> Bool {
+  play.time.period == time.period and play.time.tenths_left >= time.tenths_left
+}
+
+// The time after this row includes the tenth of a second that begins at `time`.
+spec fn has_tenth(plays: [Play], at: Int, time: GameTime) -> Bool {
+  play = plays.get(at) else return false
+  is_logged_by(play, time) and play.time.tenths_left - time_run(plays, at) < time.tenths_left
+}
+
+// No tenth of a second that's played is lost or given out twice, and no other is given out.
+pub proof fn each_tenth_follows_one_row(plays: [Play], time: GameTime) {
+  require is_in_order(plays)
+  claim every at in 0..plays.size { time_run(plays, at) >= 0 }
+  claim (any at in 0..plays.size { has_tenth(plays, at, time) })
+    == (time.tenths_left > 0 and plays.any(play => is_logged_by(play, time)))
+  claim every at in 0..plays.size {
+    every earlier in 0..at {
+      not (has_tenth(plays, earlier, time) and has_tenth(plays, at, time))
+    }
+  }
+
+  if plays.find_last_where(play => is_logged_by(play, time)) is some(latest) {
+    prove time.tenths_left == 0 or has_tenth(plays, latest, time)
+  }
 }
