@@ -30,9 +30,6 @@ None.
 - If someone who isn't on court scores, and the bonus's foul is logged before the basket, the basket is unassigned, but the free throw and the possession go to the five at the foul, and are charged to their opponents then. With the basket logged first, all of it is unassigned.
 - A lineup with no possessions, or a negative estimate, has no rating. Ratings round half to even, and Change is the difference of the two as shown.
 - Teams are listed in the log's order. `compare` lists lineups by most counted possessions and then by their players' names. It leaves out a lineup with nothing credited either way, and one whose only credits cancel, as a miss and its rebound do in the formula.
-- Each point or possession that's credited to a lineup is charged to the five opponents on court at the moment that decided the credit, which for any free throw is its foul. What's unassigned for one team's offense is unassigned for the other's defense.
-- A period runs from its first row's clock to 0:00. The time from a row to the period's next row, or else to 0:00, goes to the two lineups on court after that row, or is unassigned for both if either side then lacks five known players.
-- A player's numbers are the sums for her team's listed lineups that include her. `Net without` is the Net of its other listed lineups, over all its games. Unassigned play counts neither with her nor without her.
 - `net` lists each lineup that has any time, or any points or possessions at either end, and with `--players`, each player in one of those. Rows go by most time and then by names. The `unassigned` row is always last, and has no ratings.
 - Net is Offense minus Defense as shown, and On-off is Net minus Net without as shown. Each is `-` if either of its parts is. Those three columns and `+/-` are signed, and zero has a plus.
 - Min is exact, and written like the clock, as in `3:41.5` or `2996:29`. Numbers in tables have no commas.

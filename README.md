@@ -1,6 +1,6 @@
 # Lineup credit at free throws
 
-Rates each group of five basketball players by points per possession. It counts actual possessions, and credits free throws to the lineup that was on court at the foul. The report has the new ratings beside the older box score estimate, the stretches that were left out, and the plays responsible for each difference.
+Rates each group of five basketball players by points per possession. It counts actual possessions, and credits free throws to the lineup that was on court at the foul. The report has the new ratings beside the older box score estimate, the stretches that were left out, and the plays responsible for each difference. A second report, `net`, has each lineup's or player's defense, net rating and minutes.
 
 The analysts' older Python module, [legacy/box_score.py](legacy/box_score.py), still reads the log and makes the old estimate. The command calls it in a sandbox.
 
@@ -9,6 +9,8 @@ Build it with `stet build`, which needs Python 3.11 or later and a C compiler. K
 
     tmp/main compare games/scrimmage.csv                      # a short invented game
     tmp/main invent --games 5 --seed 7 | tmp/main compare -   # full invented games
+    tmp/main net games/net/two_games.csv                      # offense, defense and minutes
+    tmp/main net games/net/two_games.csv --players            # the same by player, with on-off
     python3 legacy/box_score.py games/scrimmage.csv           # the old module by itself
 
 The first prints [games/scrimmage.txt](games/scrimmage.txt), where a change looks like this:
@@ -23,10 +25,20 @@ The first prints [games/scrimmage.txt](games/scrimmage.txt), where a change look
       +1 pts +0.56 poss  Ada; Bea; Cam; Dee; Eve
       -1 pts -0.44 poss  Ada; Bea; Cam; Dee; Fay
 
-It exits with 1 for a mistake in the log, such as plays that don't add up to the final score, and with 2 for a wrong command line or a failure to read or write. A closed pipe ends it quietly. A season of 1,230 games takes about ten seconds.
+`net` uses only the new counts. It prints a table like this for each team, and then the stretches:
+
+    Herons: 8 points in 2 games, 7 allowed
+    Lineup                    Min  Pts  Poss  Offense  Opp pts  Opp poss  Defense     Net  +/-
+    Ada; Bea; Cam; Dee; Eve  1:30    5     3    1.667        5         3    1.667  +0.000   +0
+    Ada; Bea; Cam; Dee; Fay  1:30    3     1    3.000        2         2    1.000  +2.000   +1
+    unassigned               0:00    0     0        -        0         0        -       -   +0
+
+Each exits with 1 for a mistake in the log, such as plays that don't add up to the final score, and with 2 for a wrong command line or a failure to read or write. A closed pipe ends it quietly. A season of 1,230 games takes about ten seconds.
 
 ## The log
 A log is a UTF-8 CSV file with the header `game,period,clock,team,event,player,detail`. It can hold many games, each with its rows together and in order. The clock counts down, as in `11:42` or `0:03.5`. Give a foul, its free throws and any basket that they're a bonus for exactly the same period and clock.
+
+Open each period with a `lineup` row for each team, at the period's full time, such as `12:00`. The log doesn't give a period's length, so the time before its first row is in nobody's minutes.
 
 | event | player | detail |
 |-|-|-|
@@ -46,11 +58,14 @@ Log a one-and-one's first shot as `1/1` if it's missed, and as `1/2` if it's mad
 - **A free throw's foul** is an earlier one of its kind, by the other team, with the same period and clock. If there's none, the free throw is unassigned.
 - **While either side lacks exactly five known players,** both teams' points and possessions are unassigned.
 - **A play by someone who isn't on court** makes a side of five known players unknown, from that row until the side's next `lineup` row. Shots, free throws, rebounds, turnovers and fouls are checked, in the order of the rows, even at one clock. A technical foul isn't checked, and nor is a player who is empty or `?`. A free throw still goes by its foul, whoever shoots it.
+- **Defense.** Each point or possession that's credited to a lineup is charged to the five opponents on court at the moment that decided the credit, which for any free throw is its foul. What's unassigned for one team's offense is unassigned for the other's defense. Offense is Pts over Poss, Defense is Opp pts over Opp poss, and `+/-` is Pts minus Opp pts.
+- **Minutes.** A period runs from its first row's clock to 0:00. The time from a row to the period's next row, or else to 0:00, goes to the two lineups on court after that row, or is unassigned for both if either side then lacks five known players.
+- **A player's numbers** are the sums for her team's listed lineups that include her. `Net without` is the Net of its other listed lineups, over all its games. Unassigned play counts neither with her nor without her.
 
 ## Limits
-- After a substitution that the scorer missed, the plays before the row that reveals it keep their credit, since the log can't say when the player came on. So they can count for the wrong five.
+- After a substitution that the scorer missed, the plays before the row that reveals it keep their credit, since the log can't say when the player came on. So they, and their time, can count for the wrong five.
 - One misspelled name leaves out the play, for both teams, until that side's next `lineup` row.
-- A rating is for offense alone: points scored per possession of the lineup's own.
+- The ratings in `compare` are for offense alone: points scored per possession of the lineup's own.
 - Running out the clock is a possession only if the log shows the team with the ball, as a rebound with time left does. An inbound pass has no row.
 - With a `?` on court, a leaver who is `?` or isn't among the others is taken for that player. So a misspelled or unseen leaver can get the wrong five rated.
 - Clocks must match exactly. A bonus whose foul is logged a second after its basket is an extra possession. A free throw that's logged a second after its foul is unassigned, and so is a technical that's shot in the next period.
@@ -69,10 +84,14 @@ Proved, for any game that the reader returns:
 - **Totals.** A game adds to each lineup just the points and possessions that it's credited with, and to its old numbers just those that the old module gave for its plays. A rating is points over possessions to the nearest thousandth, with halves going to even.
 - **Stretches.** Whenever a play is made or the clock runs without five a side, that line of the log is in a reported stretch. No line with five a side is in one. No play in one counts for a lineup, apart from a free throw whose foul is outside it. A stretch's points and the problems that it names are only tested.
 - **Changes.** For each lineup, the gains and losses that are listed for a game add up to its whole difference between old and new, in points and in possessions. Which plays and reasons are shown with each is only tested.
-- **The report** has the text of every stretch and every change that was found. The wording of that text is only tested, and so are the tables of ratings.
+- **Who is charged.** A play's points and possessions are charged to the other team, by the same court that decided its credit, and are unassigned at both ends or at neither. No five are charged with a free throw unless a matching foul is by one of them, is a technical or names nobody.
+- **Net totals.** In `net`, a game adds to each lineup, and to what's unassigned, the same points and possessions that it adds to the new numbers in `compare`, and to its defense just what it's charged with. A team's Opp pts, with the unassigned ones, equal the sum of its opponents' final scores. Each game adds to its Opp poss just as many as its opponent is credited with.
+- **Time.** Each tenth of a second from a period's first row to 0:00 follows exactly one row. A game adds to each lineup just the time after the rows that leave it on court against five known players. The rest is unassigned, so a team gains exactly the game's length.
+- **Players.** Each lineup with any time, points or possessions is listed once, and so is each player in a listed lineup. Her time, points and possessions are the sums over those that she's in, and the numbers without her are the sums over the others. Net and On-off are differences of rounded ratings, and are missing just when one of those is. The order of the rows is only tested, and so is leaving out a lineup that has nothing.
+- **The reports** have the text of every stretch that was found, and `compare` has that of every change. The wording of that text is only tested, and so is putting the numbers into the tables and headings.
 
-The proofs about totals and changes take it that a game's two teams have different names, and those about stretches that its line numbers rise. The reader sees to both, which is only tested.
+The proofs about totals and changes take it that a game's two teams have different names, those about stretches that its line numbers rise, and the one about each tenth that its rows are in order of time. The reader sees to all three, which is only tested.
 
 Also only tested: the Python, fetching each game and its estimates from it, writing the report out, and that the old ratings in the report are those of the old module run by itself. Python's answers are checked against their types on every call.
 
-The new counts are tested against invented games too, whose inventor knows what each lineup really did. The tests have it add what the `invent` command leaves out: flagrant fouls, three-shot trips, technicals at a loose ball, dead-ball rebounds, and fouls and rebounds that the scorer missed. Another test drops substitutions from those games, and expects every checked play by an unlisted player to be in a stretch.
+The new counts are tested against invented games too, whose inventor knows what each lineup really scored and allowed, and how long it played. The tests have it add what the `invent` command leaves out: flagrant fouls, three-shot trips, technicals at a loose ball, dead-ball rebounds, and fouls and rebounds that the scorer missed. Another test drops substitutions from those games, and expects every checked play by an unlisted player to be in a stretch.
