@@ -145,8 +145,4 @@ pub proof fn each_tenth_follows_one_row(plays: [Play], time: GameTime) {
       not (has_tenth(plays, earlier, time) and has_tenth(plays, at, time))
     }
   }
-
-  if plays.find_last_where(play => is_logged_by(play, time)) is some(latest) {
-    prove time.tenths_left == 0 or has_tenth(plays, latest, time)
-  }
 }

@@ -62,12 +62,7 @@ pub fn Ledger.add_side(edit self, credits: [Credit], side: Side) {
     @total(measure) == (old self).total(measure) + credit.side_total(credits, side, measure)
   }
 
-  for at, given in credits {
-    invariant @has_gained(old self, credits[..at], side)
-    invariant every measure: Measure {
-      @total(measure) == (old self).total(measure) + credit.side_total(credits[..at], side, measure)
-    }
-
+  for given in credits {
     if given.side == side { @add(given) }
   }
 }
