@@ -1,20 +1,22 @@
 # Notes
 
 ## Open questions
-None.
+- Should `--min-poss` leave out a change that a pooled lineup shares with a row that's still printed? The ticket leaves out "a pooled lineup's changes", but one change can also move points to a lineup that keeps its row, or to `unassigned`. Without it, that row's difference wouldn't be explained, against rule 5. So such a change is printed whole, and names the pooled lineup too.
 
 ## Rules that must always hold
 1. The points credited to a team's lineups, plus its unassigned points, equal its final score.
 2. A free throw counts for the five who were on court at the foul, whoever has come on since.
 3. An offensive rebound continues the same possession.
 4. A stretch without exactly five known players per side is reported, and nothing in it counts toward a new rating. A free throw goes by its foul, as in rule 2.
-5. The plays that are listed explain the whole difference between a lineup's old and new numbers.
+5. The plays that are listed explain the whole difference between a lineup's old and new numbers. With `--min-poss`, that goes for every row but `others`.
 6. The old ratings are the ones that the old module gives.
 7. In the new ratings, no lineup is credited with a field goal attempt, rebound or turnover by a named player who isn't one of its five.
 8. A play never makes a side unknown if its player is on court, or isn't checked.
 9. The points charged to a team's lineups, plus its unassigned Opp pts, equal its opponents' final scores. Its Opp poss likewise add up to their possessions against it.
 10. In `net`, every lineup's Pts and Poss, and the unassigned ones, are its New pts and New poss in `compare`.
 11. Each team has every tenth of a second of its games exactly once, in one lineup or unassigned.
+12. With `--min-poss`, a lineup that keeps its row has the same numbers, in the same order among the rest, as without it.
+13. Without `--min-poss`, or with 0, nothing is pooled or left out.
 
 ## Other rules
 - Players stay on court from one period to the next, unless a `lineup` or `sub` row says otherwise.
@@ -31,6 +33,9 @@ None.
 - A lineup with no possessions, or a negative estimate, has no rating. Ratings round half to even, and Change is the difference of the two as shown.
 - Teams are listed in the log's order. `compare` lists lineups by most counted possessions and then by their players' names. It leaves out a lineup with nothing credited either way, and one whose only credits cancel, as a miss and its rebound do in the formula.
 - `net` lists each lineup that has any time, or any points or possessions at either end, and with `--players`, each player in one of those. Rows go by most time and then by names. The `unassigned` row is always last, and has no ratings.
+- `--min-poss N` pools a team's lineups that have fewer than N counted possessions of their own over the whole log. Their rows become one unrated row of sums, `others`, just above `unassigned`, and `compare` neither lists nor counts a change that touches only them. Giving it with `--players` is a wrong command line.
+- N is written in digits alone, and can be of any size. `compare` has no `--players`, so it refuses that as an unknown option, with or without `--min-poss`.
+- A lineup that `compare` leaves out anyway, because its credits cancel, is pooled by any N above 0. It has no row to lose, so it doesn't bring about an `others`.
 - Net is Offense minus Defense as shown, and On-off is Net minus Net without as shown. Each is `-` if either of its parts is. Those three columns and `+/-` are signed, and zero has a plus.
 - Min is exact, and written like the clock, as in `3:41.5` or `2996:29`. Numbers in tables have no commas.
 - One name on two teams is two players.
