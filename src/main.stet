@@ -1,5 +1,5 @@
 // lineups compare LOG
-// lineups net LOG [--players]
+// lineups net LOG [--players | --min-poss N]
 // lineups invent [--games N] [--seed N]
 //
 // Rates basketball lineups by counted possessions, beside the older box score estimate.
@@ -20,7 +20,22 @@ type Command =
   | invent(Invent)                 // print a log of invented games
 
 data Net {
-  players: Bool,  // list players in place of lineups, with their on-off
+  players: Bool,       // list players in place of lineups, with their on-off
+  min_poss: Minimum?,  // pool the lineups with fewer than N possessions
+} where not (players and min_poss is not none), "--min-poss can't be given with --players"
+
+// A whole number of any size. One that's too large for a Size is read as the largest, which pools
+// every lineup too.
+data Minimum { possessions: Size }
+
+Minimum is Shown {
+  fn text(self) -> Text { "{@possessions}" }
+}
+
+Minimum is FromText {
+  misfit = "must be a whole number, 0 or more"
+
+  fn read(text: Str) -> Minimum? { Minimum { possessions: try text.bytes.parse_size_clamped() } }
 }
 
 type GameCount = Int where it >= 1
@@ -31,7 +46,7 @@ data Invent {
 }
 
 Command is cli.Cli
-Net is cli.Cli
+Net is cli.Cli { min_poss as "--min-poss N" }
 Invent is cli.Cli
 
 fn read_log(file: cli.FileOrDash) -> GameLog {
@@ -44,7 +59,8 @@ fn compare(file: cli.FileOrDash) {
 }
 
 fn print_net(file: cli.FileOrDash, options: Net) {
-  text = net_report.render(net_ratings.of_log(read_log(file)), by_player: options.players)
+  min_poss = options.min_poss?.possessions else 0
+  text = net_report.render(net_ratings.of_log(read_log(file)), by_player: options.players, min_poss)
   io.with_stdout(add => add(text))
 }
 

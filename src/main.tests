@@ -6,6 +6,7 @@ const scrimmage: [u8] = embed "../games/scrimmage.csv"
 const scrimmage_report: [u8] = embed "../games/scrimmage.txt"
 const off_court_files = embed "../games/off_court/"
 const net_files = embed "../games/net/"
+const pooled_files = embed "../games/pooled/"
 
 fn with_tool(scene: fn()) {
   scenarios.run(main, autostart: false, files: [("scrimmage.csv", scrimmage)], scene)
@@ -51,6 +52,45 @@ test "net --players rates each player, on and off the court" with scenarios {
   with_tool(() => {
     expect run_command("net - --players", input: net_file("{game}.csv"))
       == CommandResult { stdout: net_file("{game}_players.txt") }
+  })
+}
+
+fn pooled_file(name: Str) -> Text {
+  file = pooled_files.first_where(file => file.0 == name) else panic("no such sample")
+  file.1.utf8_lossy()
+}
+
+test "net --min-poss pools the lineups with too few possessions" with scenarios {
+  (game, minimum) = each(("bench", 2), ("two_games", 2), ("only_defense", 1), ("only_defense", 0))
+  with_tool(() => {
+    expect run_command("net - --min-poss {minimum}", input: pooled_file("{game}.csv"))
+      == CommandResult { stdout: pooled_file("{game}_net_{minimum}.txt") }
+  })
+}
+
+test "--min-poss takes only a whole number, 0 or more" with scenarios {
+  wrong = each("1.5", "2.0", "-1", "two", "1e3", "")
+  with_tool(() => {
+    stderr = "lineups: --min-poss must be a whole number, 0 or more (see --help)\n"
+    expect run_command("net - --min-poss={wrong}", input: pooled_file("only_defense.csv"))
+      == CommandResult { exit_code: 2, stderr }
+  })
+}
+
+test "no whole number is too large for --min-poss" with scenarios {
+  huge = each("9223372036854775807", "1000000000000000000000000")
+  with_tool(() => {
+    ran = run_command("net scrimmage.csv --min-poss {huge}")
+    expect ran.exit_code == 0 and ran == run_command("net scrimmage.csv --min-poss 1000")
+  })
+}
+
+test "--min-poss can't be given with --players" with scenarios {
+  options = each("--players --min-poss 2", "--min-poss 0 --players")
+  with_tool(() => {
+    stderr = "lineups: --min-poss can't be given with --players (see --help)\n"
+    expect run_command("net - {options}", input: pooled_file("only_defense.csv"))
+      == CommandResult { exit_code: 2, stderr }
   })
 }
 

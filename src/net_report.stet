@@ -2,18 +2,19 @@
 import unicode { Align }
 import ./net_ratings { NetRatings }
 import ./players
+import ./pooling
 import ./ratings
 import ./report { difference_text, line, lineup_name, rating_text, signed }
 import ./totals { NetRecord, Totals }
 
-pub fn render(rated: NetRatings, by_player: Bool = false) -> Text {
+pub fn render(rated: NetRatings, by_player: Bool = false, min_poss: Size = 0) -> Text {
   claim every stretch in rated.stretches { result.contains(report.stretch_text(stretch)) }
 
   var out = "NET RATINGS, in points per possession\n"
   for name, team in rated.teams {
     heading = report.team_heading(name, team.score, team.games)
     out.add("\n" + line("{heading}, {team.allowed.with_commas()} allowed"))
-    out.add(table_text(if by_player { player_rows(team) } else { lineup_rows(team) }))
+    out.add(table_text(if by_player { player_rows(team) } else { lineup_rows(team, min_poss) }))
   }
 
   report.add_stretches(edit out, rated.stretches)
@@ -26,9 +27,16 @@ fn table_text(rows: [List<Text>]) -> Text {
   unicode.format_table(rows, alignments)
 }
 
-fn lineup_rows(team: NetRecord) -> List<List<Text>> {
+fn lineup_rows(team: NetRecord, min_poss: Size) -> List<List<Text>> {
+  var lineups = team.lineups()
+  pooled = pooling.take_pooled(edit lineups, team.offense, min_poss)
+
   var rows: List<List<Text>> = [headings("Lineup")]
-  for lineup in team.lineups() { rows.push(cells(lineup_name(lineup), team.totals(lineup))) }
+  for lineup in lineups { rows.push(cells(lineup_name(lineup), team.totals(lineup))) }
+  if not pooled.is_empty() {
+    rows.push(cells(pooling.row_name, team.sum(pooled), is_rated: false))
+  }
+
   rows.push(unassigned_cells(team))
   rows
 }

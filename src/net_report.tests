@@ -33,3 +33,13 @@ test "a team's or a player's name can't send commands to the terminal" {
   log = log_of(starters + ["1,9:00,A,sub,\x1b[2J,e"]).replace(",B,", ",\x1b[2J,")
   expect not render(net_rated(log), by_player: each(false, true)).contains("\x1b")
 }
+
+test "a lineup that only has time on court is pooled" {
+  rows: List<Str> = ["1,9:00,A,made,a,2", "1,8:00,A,sub,f,e", "1,5:00.5,A,sub,g,f"]
+  team = net_rated(log_of(starters + rows, 2)).teams["A"]
+  expect lineup_rows(team, 1)[1..].map(row => row.join(" ")) == [
+    "a; b; c; d; e 4:00 2 1 2.000 0 0 - - +2",
+    "others 8:00 0 0 - 0 0 - - +0",
+    "unassigned 0:00 0 0 - 0 0 - - +0",
+  ]
+}

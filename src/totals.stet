@@ -117,6 +117,16 @@ pub fn NetRecord.totals(self, lineup: Lineup?) -> Totals {
   }
 }
 
+pub fn NetRecord.sum(self, lineups: [Lineup]) -> Totals {
+  claim every column: Column {
+    result.amount(column) == lineups.sum(lineup => @totals(lineup).amount(column))
+  }
+
+  var sum = Totals {}
+  for lineup in lineups { sum = sum.plus(@totals(lineup)) }
+  sum
+}
+
 // Returns the lineups that have any time, points or possessions, by most time and then by name.
 pub fn NetRecord.lineups(self) -> List<Lineup> {
   claim result.all_distinct(lineup => lineup)
