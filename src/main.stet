@@ -1,4 +1,4 @@
-// lineups compare LOG
+// lineups compare LOG [--min-poss N]
 // lineups net LOG [--players | --min-poss N]
 // lineups invent [--games N] [--seed N]
 //
@@ -15,9 +15,13 @@ import ./report
 
 // Rates basketball lineups by points per possession.
 type Command =
-  | compare(log: cli.FileOrDash)   // compare the old and new ratings for a log's games
+  | compare(log: cli.FileOrDash, Compare)  // compare the old and new ratings for a log's games
   | net(log: cli.FileOrDash, Net)  // rate offense and defense, with minutes, by the new counts
-  | invent(Invent)                 // print a log of invented games
+  | invent(Invent)  // print a log of invented games
+
+data Compare {
+  min_poss: Minimum?,  // pool the lineups with fewer than N possessions
+}
 
 data Net {
   players: Bool,       // list players in place of lineups, with their on-off
@@ -46,6 +50,7 @@ data Invent {
 }
 
 Command is cli.Cli
+Compare is cli.Cli { min_poss as "--min-poss N" }
 Net is cli.Cli { min_poss as "--min-poss N" }
 Invent is cli.Cli
 
@@ -53,8 +58,9 @@ fn read_log(file: cli.FileOrDash) -> GameLog {
   GameLog.parse(io.reader_or_stdin(file.path()).read_all())
 }
 
-fn compare(file: cli.FileOrDash) {
-  text = report.render(comparison.of_log(read_log(file)))
+fn compare(file: cli.FileOrDash, options: Compare) {
+  min_poss = options.min_poss?.possessions else 0
+  text = report.render(comparison.of_log(read_log(file)), min_poss)
   io.with_stdout(add => add(text))
 }
 
@@ -77,7 +83,7 @@ fn report_error(exit_code: u8, message: Str) -> u8 {
 
 fn run(command: Command) {
   match command {
-    :compare(file) => compare(file)
+    :compare(file, options) => compare(file, options)
     :net(file, options) => print_net(file, options)
     :invent(options) => print_invented(options)
   }

@@ -68,20 +68,37 @@ test "net --min-poss pools the lineups with too few possessions" with scenarios 
   })
 }
 
+test "compare --min-poss pools them too, and leaves out their changes" with scenarios {
+  game = each("bench", "stretch")
+  with_tool(() => {
+    expect run_command("compare - --min-poss 2", input: pooled_file("{game}.csv"))
+      == CommandResult { stdout: pooled_file("{game}_compare_2.txt") }
+  })
+}
+
+test "compare --min-poss 0 pools nothing" with scenarios {
+  with_tool(() => {
+    expect run_command("compare scrimmage.csv --min-poss 0")
+      == CommandResult { stdout: scrimmage_report.utf8_lossy() }
+  })
+}
+
 test "--min-poss takes only a whole number, 0 or more" with scenarios {
+  command = each("compare", "net")
   wrong = each("1.5", "2.0", "-1", "two", "1e3", "")
   with_tool(() => {
     stderr = "lineups: --min-poss must be a whole number, 0 or more (see --help)\n"
-    expect run_command("net - --min-poss={wrong}", input: pooled_file("only_defense.csv"))
+    expect run_command("{command} - --min-poss={wrong}", input: pooled_file("only_defense.csv"))
       == CommandResult { exit_code: 2, stderr }
   })
 }
 
 test "no whole number is too large for --min-poss" with scenarios {
+  command = each("compare", "net")
   huge = each("9223372036854775807", "1000000000000000000000000")
   with_tool(() => {
-    ran = run_command("net scrimmage.csv --min-poss {huge}")
-    expect ran.exit_code == 0 and ran == run_command("net scrimmage.csv --min-poss 1000")
+    ran = run_command("{command} scrimmage.csv --min-poss {huge}")
+    expect ran.exit_code == 0 and ran == run_command("{command} scrimmage.csv --min-poss 1000")
   })
 }
 

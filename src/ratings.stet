@@ -36,6 +36,16 @@ pub fn Ledger.tally(self, lineup: Lineup) -> Tally {
   @lineups.get(lineup) else Tally {}
 }
 
+pub fn Ledger.sum(self, lineups: [Lineup]) -> Tally {
+  claim every measure: Measure {
+    result.amount(measure) == lineups.sum(lineup => @row(lineup).amount(measure))
+  }
+
+  var sum = Tally {}
+  for lineup in lineups { sum = sum.plus(@tally(lineup)) }
+  sum
+}
+
 fn Ledger.add(edit self, given: Credit) {
   claim every measure: Measure {
     @total(measure) == (old self).total(measure) + given.tally.amount(measure)

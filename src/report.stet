@@ -6,26 +6,33 @@ import ./comparison { Comparison }
 import ./court { Lineup }
 import ./credit { Tally }
 import ./games { GameTime, Play }
+import ./pooling
 import ./ratings { Rating, TeamRecord }
 import ./stretches { Problem, Stretch }
 
-pub fn render(compared: Comparison) -> Text {
+pub fn render(compared: Comparison, min_poss: Size = 0) -> Text {
   claim every stretch in compared.stretches { result.contains(stretch_text(stretch)) }
-  claim every change in compared.changes { result.contains(change_text(change)) }
+  claim every change in compared.changes {
+    if pooling.is_listed(change, compared, min_poss) { result.contains(change_text(change)) }
+  }
 
   var out = "RATINGS, in points per possession\n"
   for name, team in compared.teams {
     out.add("\n" + line(team_heading(name, team.score, team.games)))
-    out.add(ratings_table(team))
+    out.add(ratings_table(team, min_poss))
   }
 
   add_stretches(edit out, compared.stretches)
 
-  out.add("\nPLAYS RESPONSIBLE FOR THE CHANGES, new minus old: {compared.changes.size}\n")
+  listed = compared.changes.count(change => pooling.is_listed(change, compared, min_poss))
+  out.add("\nPLAYS RESPONSIBLE FOR THE CHANGES, new minus old: {listed}\n")
   for at, change in compared.changes {
-    invariant every done in 0..at { out.contains(change_text(compared.changes[done])) }
+    invariant every done in 0..at {
+      earlier = compared.changes[done]
+      if pooling.is_listed(earlier, compared, min_poss) { out.contains(change_text(earlier)) }
+    }
 
-    out.add("\n" + change_text(change))
+    if pooling.is_listed(change, compared, min_poss) { out.add("\n" + change_text(change)) }
   }
 
   out
@@ -57,27 +64,37 @@ const rating_columns: List<Text> = [
   "Lineup", "Old pts", "Old poss", "Old rating", "New pts", "New poss", "New rating", "Change",
 ]
 
-fn ratings_table(team: TeamRecord) -> Text {
+fn ratings_table(team: TeamRecord, min_poss: Size) -> Text {
   var lineups = Set.of(team.counted.lineups.keys() + team.estimated.lineups.keys()).keys()
+  lineups.retain(
+    lineup => team.counted.tally(lineup) != Tally {} or team.estimated.tally(lineup) != Tally {}
+  )
   lineups.sort_by(lineup => (-team.counted.tally(lineup).possessions.units, lineup.players))
+  pooled = pooling.take_pooled(edit lineups, team.counted, min_poss)
 
   var rows: List<List<Text>> = [rating_columns]
   for lineup in lineups {
-    estimated = team.estimated.tally(lineup)
-    counted = team.counted.tally(lineup)
-    if estimated == Tally {} and counted == Tally {} { continue }
-    rows.push(ratings_row(lineup, estimated, counted))
+    name = lineup_name(lineup)
+    rows.push(ratings_row(name, team.estimated.tally(lineup), team.counted.tally(lineup)))
   }
 
-  rows.push(ratings_row(none, team.estimated.unassigned, team.counted.unassigned))
+  if not pooled.is_empty() {
+    rows.push(unrated_row(pooling.row_name, team.estimated.sum(pooled), team.counted.sum(pooled)))
+  }
+
+  rows.push(unrated_row(lineup_name(none), team.estimated.unassigned, team.counted.unassigned))
   unicode.format_table(rows, [:left, :right, :right, :right, :right, :right, :right, :right])
 }
 
-fn ratings_row(lineup: Lineup?, estimated: Tally, counted: Tally) -> List<Text> {
-  before = if lineup is none { none } else { ratings.rating(estimated) }
-  after = if lineup is none { none } else { ratings.rating(counted) }
+fn unrated_row(name: Str, estimated: Tally, counted: Tally) -> List<Text> {
+  ratings_row(name, estimated, counted, is_rated: false)
+}
+
+fn ratings_row(name: Str, estimated: Tally, counted: Tally, is_rated: Bool = true) -> List<Text> {
+  before = if is_rated { ratings.rating(estimated) } else { none }
+  after = if is_rated { ratings.rating(counted) } else { none }
   [
-    lineup_name(lineup),
+    name,
     "{estimated.points}",
     "{estimated.possessions}",
     rating_text(before),

@@ -109,3 +109,62 @@ test "a change shows its foul and its own team's changes of players" {
       -1 pts -0.44 poss  unassigned\n
     """)
 }
+
+// Returns the report for these rows, where A scores all the points.
+fn pooled(rows: [Str], a_score: Int, min_poss: Size) -> Text {
+  render(compared(log_of(starters + rows, a_score)), min_poss)
+}
+
+test "a pooled lineup's change is listed whole if it also explains a lineup that keeps its row" {
+  rows: List<Str> = ["1,9:00,B,foul,v,", "1,9:00,A,sub,f,e", "1,9:00,A,ft_made,a,1/1"]
+  expect pooled(rows, 1, min_poss: 1).contains("\nothers ")
+  expect pooled(rows, 1, min_poss: 1).ends_with("""
+    new minus old: 1
+
+    g, period 1, A
+      9:00 personal foul by v (line 4)
+      9:00 f replaces e (line 5)
+      9:00 a makes free throw 1/1 (line 6)
+      Why: Free throws go to the lineup at the foul, not to the one that came on.
+      Why: The formula took each free throw for 0.44 of a possession.
+      +1 pts +1.00 poss  a; b; c; d; e
+      -1 pts -0.44 poss  a; b; c; d; f\n
+    """)
+  expect pooled(rows, 1, min_poss: 2).ends_with("new minus old: 0\n")
+}
+
+test "a pooled lineup's change is listed if it explains the unassigned row" {
+  expect pooled(["1,9:00,B,sub,?,z", "1,8:00,A,made,a,2"], 2, min_poss: 1).ends_with("""
+      +2 pts +1.00 poss  unassigned
+      -2 pts -1.00 poss  a; b; c; d; e\n
+    """)
+}
+
+test "a pooled lineup that had no row doesn't bring about an others" {
+  // The first five's miss and their rebound of a dead ball cancel in the formula.
+  rows: List<Str> = [
+    "1,9:00,A,miss,a,2", "1,8:58,A,rebound,,", "1,8:55,A,sub,f,e", "1,8:50,A,miss,a,2",
+    "2,9:00,A,sub,e,f", "2,9:00,A,rebound,a,",
+  ]
+  expect pooled(rows, 0, min_poss: 0).contains("new minus old: 2\n")
+  expect pooled(rows, 0, min_poss: 1).ends_with("new minus old: 0\n")
+  expect not pooled(rows, 0, min_poss: 1).contains("others")
+}
+
+test "others is printed even if the rows that it replaces cancel" {
+  rows: List<Str> = [
+    "1,9:00,A,miss,a,2", "1,9:00,A,sub,f,e", "1,8:58,A,rebound,f,", "1,8:55,A,sub,g,f",
+    "1,8:50,A,made,a,2",
+  ]
+  others = pooled(rows, 2, min_poss: 1).lines().filter(row => row.starts_with("others"))
+  expect others.map(row => row.words().list().join(" ")) == ["others 0 0.00 - 0 0 - -"]
+}
+
+test "the same five names on two teams are pooled by their own possessions" {
+  rows: List<Str> = [
+    "1,9:00,B,lineup,,a;b;c;d;e", "1,8:30,A,turnover,a,", "1,8:00,A,foul,a,",
+    "1,8:00,B,ft_miss,a,1/1", "1,7:00,B,foul,a,", "1,7:00,A,ft_miss,a,1/1",
+  ]
+  headings = pooled(rows, 0, min_poss: 2).lines().filter(row => row.starts_with("g, "))
+  expect headings == ["g, period 1, A"]
+}
