@@ -51,7 +51,7 @@ pub spec fn explain_all(
   }
 }
 
-spec fn Change.shift_for(self, team: Text, lineup: Lineup?, measure: Measure) -> Int {
+pub spec fn Change.shift_for(self, team: Text, lineup: Lineup?, measure: Measure) -> Int {
   if @team == team { shift_of(@shifts, lineup, measure) } else { 0 }
 }
 
