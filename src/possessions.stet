@@ -210,6 +210,7 @@ fn starts(plays: [Play]) -> List<Size?> {
   attempts = next_attempts(plays)
   var found = List<Size?>(), start: Size = 0, latest: Size? = none
   for at in 0..plays.size {
+    // Each play so far has its answer.
     invariant found.size == at
 
     // The open possession runs from `start` to `latest`.
@@ -226,12 +227,14 @@ fn starts(plays: [Play]) -> List<Size?> {
       }
     }
 
+    // Nothing earlier in the open possession should have ended it.
     invariant if latest is some(last) {
       every from in 0..last {
         if found[from] == start { can_go_on(plays, from, last) }
       }
     }
 
+    // A miss whose team still has the ball is in the open possession.
     invariant every miss in 0..at {
       if is_open_miss(plays, miss, at) {
         found[miss] == start
