@@ -33,8 +33,7 @@
 - A lineup with no possessions, or a negative estimate, has no rating. Ratings round half to even, and Change is the difference of the two as shown.
 - Teams are listed in the log's order. `compare` lists lineups by most counted possessions and then by their players' names. It leaves out a lineup with nothing credited either way, and one whose only credits cancel, as a miss and its rebound do in the formula.
 - `net` lists each lineup that has any time, or any points or possessions at either end, and with `--players`, each player in one of those. Rows go by most time and then by names. The `unassigned` row is always last, and has no ratings.
-- `--min-poss N` pools a team's lineups that have fewer than N counted possessions of their own over the whole log. Their rows become one unrated row of sums, `others`, just above `unassigned`, and `compare` neither lists nor counts a change that touches only them. Giving it with `--players` is a wrong command line.
-- N is written in digits alone, and can be of any size. `compare` has no `--players`, so it refuses that as an unknown option, with or without `--min-poss`.
+- The N of `--min-poss` is written in digits alone, and can be of any size. `compare` has no `--players`, so it refuses that as an unknown option, with or without `--min-poss`.
 - A lineup that `compare` leaves out anyway, because its credits cancel, is pooled by any N above 0. It has no row to lose, so it doesn't bring about an `others`.
 - Net is Offense minus Defense as shown, and On-off is Net minus Net without as shown. Each is `-` if either of its parts is. Those three columns and `+/-` are signed, and zero has a plus.
 - Min is exact, and written like the clock, as in `3:41.5` or `2996:29`. Numbers in tables have no commas.

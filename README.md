@@ -11,6 +11,7 @@ Build it with `stet build`, which needs Python 3.11 or later and a C compiler. K
     tmp/main invent --games 5 --seed 7 | tmp/main compare -   # full invented games
     tmp/main net games/net/two_games.csv                      # offense, defense and minutes
     tmp/main net games/net/two_games.csv --players            # the same by player, with on-off
+    tmp/main compare games/pooled/bench.csv --min-poss 2      # pool the lineups that hardly played
     python3 legacy/box_score.py games/scrimmage.csv           # the old module by itself
 
 The first prints [games/scrimmage.txt](games/scrimmage.txt), where a change looks like this:
@@ -34,6 +35,19 @@ The first prints [games/scrimmage.txt](games/scrimmage.txt), where a change look
     unassigned               0:00    0     0        -        0         0        -       -   +0
 
 Each exits with 1 for a mistake in the log, such as plays that don't add up to the final score, and with 2 for a wrong command line or a failure to read or write. A closed pipe ends it quietly. A season of 1,230 games takes about ten seconds.
+
+## Pooling the lineups that hardly played
+With `--min-poss N`, `compare` and `net` pool each lineup that has fewer than N possessions of its own over the whole log. That's New poss in `compare`, and Poss in `net`. A team's pooled lineups give way to one row, `others`, which has their sums and no ratings:
+
+    Herons: 9 points in 1 game, 5 allowed
+    Lineup                    Min  Pts  Poss  Offense  Opp pts  Opp poss  Defense     Net  +/-
+    Ada; Bea; Cam; Dee; Eve  1:10    4     2    2.000        3         2    1.500  +0.500   +1
+    others                   2:50    5     2        -        2         2        -       -   +3
+    unassigned               0:00    0     0        -        0         0        -       -   +0
+
+- A table that loses no row has no `others`. The other rows, the teams' headings and the stretches are as they are without the option.
+- `compare` leaves out each change that touches only pooled lineups, and its heading counts the rest. A change that also touches a lineup with a row, or `unassigned`, is printed whole, since it explains that row.
+- N is a whole number, 0 or more, and 0 pools nothing. Any other N is a wrong command line, and so is giving the option with `--players`.
 
 ## The log
 A log is a UTF-8 CSV file with the header `game,period,clock,team,event,player,detail`. It can hold many games, each with its rows together and in order. The clock counts down, as in `11:42` or `0:03.5`. Give a foul, its free throws and any basket that they're a bonus for exactly the same period and clock.
@@ -88,10 +102,11 @@ Proved, for any game that the reader returns:
 - **Net totals.** In `net`, a game adds to each lineup, and to what's unassigned, the same points and possessions that it adds to the new numbers in `compare`, and to its defense just what it's charged with. A team's Opp pts, with the unassigned ones, equal the sum of its opponents' final scores. Each game adds to its Opp poss just as many as its opponent is credited with.
 - **Time.** Each tenth of a second from a period's first row to 0:00 follows exactly one row. A game adds to each lineup just the time after the rows that leave it on court against five known players. The rest is unassigned, so a team gains exactly the game's length.
 - **Players.** Each lineup with any time, points or possessions is listed once, and so is each player in a listed lineup. Her time, points and possessions are the sums over those that she's in, and the numbers without her are the sums over the others. Net and On-off are differences of rounded ratings, and are missing just when one of those is. The order of the rows is only tested, and so is leaving out a lineup that has nothing.
-- **The reports** have the text of every stretch that was found, and `compare` has that of every change. The wording of that text is only tested, and so is putting the numbers into the tables and headings.
+- **Pooling.** Of a table's lineups, just those with fewer than N possessions are pooled, and none if N is 0. The rest keep their order, and none is lost or repeated. Adding up the pooled ones gives their exact sums. A change is left out just when N is above 0 and it touches only pooled lineups, so the gains and losses that are listed for any other lineup, or for what's unassigned, add up as they do without the option. Reading N, going by the right column, and the count and order of the printed changes are only tested.
+- **The reports** have the text of every stretch that was found, and `compare` has that of every change that pooling doesn't leave out. The wording of that text is only tested, and so is putting the numbers into the tables and headings.
 
-The proofs about totals and changes take it that a game's two teams have different names, those about stretches that its line numbers rise, and the one about each tenth that its rows are in order of time. The reader sees to all three, which is only tested.
+The proofs about totals and changes take it that a game's two teams have different names, those about stretches that its line numbers rise, and the one about each tenth that its rows are in order of time. The reader sees to all three, which is only tested. The proof about pooled changes takes it that each change's team has a table, which is checked as the report is written.
 
 Also only tested: the Python, fetching each game and its estimates from it, writing the report out, and that the old ratings in the report are those of the old module run by itself. Python's answers are checked against their types on every call.
 
-The new counts are tested against invented games too, whose inventor knows what each lineup really scored and allowed, and how long it played. The tests have it add what the `invent` command leaves out: flagrant fouls, three-shot trips, technicals at a loose ball, dead-ball rebounds, and fouls and rebounds that the scorer missed. Another test drops substitutions from those games, and expects every checked play by an unlisted player to be in a stretch.
+The new counts are tested against invented games too, whose inventor knows what each lineup really scored and allowed, and how long it played. The tests have it add what the `invent` command leaves out: flagrant fouls, three-shot trips, technicals at a loose ball, dead-ball rebounds, and fouls and rebounds that the scorer missed. Another test drops substitutions from those games, and expects every checked play by an unlisted player to be in a stretch. A script pools the full reports of invented games by hand, and expects `--min-poss` to print the same.
