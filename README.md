@@ -86,27 +86,36 @@ Log a one-and-one's first shot as `1/1` if it's missed, and as `1/2` if it's mad
 - The log doesn't say which foul awarded nothing, so a double technical can take a later technical's free throw. That only matters if the court changes between those fouls.
 
 ## What's proved, and what's tested
-Proved, for any game that the reader returns:
-- **Points.** The new points of a team's lineups, plus its unassigned points, equal the sum of its final scores. A game that has been read is refused just when its plays miss a final score. What each play is worth is only tested.
-- **Who is on court.** Each side has the players of its last `lineup` row, as changed by its substitutions since, and is unknown after one that doesn't fit. A side of five known players is unknown from a checked play that names someone else, and no other play changes a side. Its players are a lineup just when they're five different, known players. That lineup has those five, and is the same in whatever order they're listed.
-- **Who gets a play.** A free throw is credited by the court at a foul that matches it, if its stoppage has one, and any other play by the court at that play. It goes to its own team's lineup if that court has five a side, and is otherwise unassigned. Choosing among several matching fouls is only tested.
+The proofs are about what the command works out from a game, once the game has been read. They go by the log, so the limits above still apply. Reading the log and printing the reports are mostly just tested, as the end of this section says.
+
+Three words are used below. An *attempt* is a shot, a turnover, or a free throw that isn't a technical's. A *stoppage* is the rows that share a period and clock. *Five a side* means that both teams have exactly five known players on court.
+
+Proved of who gets the credit:
+- **Points.** The new points of a team's lineups, plus its unassigned points, equal the sum of its final scores. Once a game is read, it's refused if its plays don't add up to a final score, and for no other reason. What each play is worth is only tested.
+- **Who is on court.** A side has the players of its last `lineup` row, as changed by its substitutions since. It becomes unknown after a substitution that doesn't fit, or when it has five known players and a checked play names someone else. Nothing else changes it. Any five different, known players are one lineup, in whatever order they're listed, and no other group is a lineup.
+- **Who gets a play.** A free throw goes to its team's five at the time of the foul, and any other play to its team's five at that play. It's unassigned if there weren't five a side then, or if the free throw's foul is missing. If several fouls could have awarded it, it goes by one of them, but which one is only tested.
 - **Nobody else's play.** In the new ratings, a field goal attempt, a rebound or a turnover that names its player never goes to a lineup that she isn't in. The possession that it's part of still goes by its last play.
-- **Offensive rebounds.** A miss and the team's next attempt in that period are one possession, unless the other team has a rebound or an attempt in between. No lineup is charged for that miss or for the team's rebound of it. An attempt is a shot, a turnover or a free throw that isn't a technical's.
-- **Possessions.** Every attempt is in exactly one, which has only one team's attempts and rebounds from one period. None goes on past a turnover or the other team's attempt, or past a basket or a made last free throw unless a free throw follows at that stoppage or the foul was flagrant. Telling a live rebound from a dead ball is only tested.
-- **Keeping the ball.** If the period's next attempt is the same team's, its possession goes on past a live rebound, a flagrant foul's free throw, or a personal foul's that isn't the last of its trip. It also goes on from a basket or a trip to more free throws at that stoppage.
-- **Counting them.** Each possession is counted once, for whoever gets its last play, and nothing else is counted. Nobody is charged for a rebound at 0:00. If the last play is a bonus with no foul, the proof allows either it or its basket, and choosing the basket is only tested.
-- **Totals.** A game adds to each lineup just the points and possessions that it's credited with, and to its old numbers just those that the old module gave for its plays. A rating is points over possessions to the nearest thousandth, with halves going to even.
-- **Stretches.** Whenever a play is made or the clock runs without five a side, that line of the log is in a reported stretch. No line with five a side is in one. No play in one counts for a lineup, apart from a free throw whose foul is outside it. A stretch's points and the problems that it names are only tested.
-- **Changes.** For each lineup, the gains and losses that are listed for a game add up to its whole difference between old and new, in points and in possessions. Which plays and reasons are shown with each is only tested.
-- **Who is charged.** A play's points and possessions are charged to the other team, by the same court that decided its credit, and are unassigned at both ends or at neither. No five are charged with a free throw unless a matching foul is by one of them, is a technical or names nobody.
-- **Net totals.** In `net`, a game adds to each lineup, and to what's unassigned, the same points and possessions that it adds to the new numbers in `compare`, and to its defense just what it's charged with. A team's Opp pts, with the unassigned ones, equal the sum of its opponents' final scores. Each game adds to its Opp poss just as many as its opponent is credited with.
-- **Time.** Each tenth of a second from a period's first row to 0:00 follows exactly one row. A game adds to each lineup just the time after the rows that leave it on court against five known players. The rest is unassigned, so a team gains exactly the game's length.
-- **Players.** Each lineup with any time, points or possessions is listed once, and so is each player in a listed lineup. Her time, points and possessions are the sums over those that she's in, and the numbers without her are the sums over the others. Net and On-off are differences of rounded ratings, and are missing just when one of those is. The order of the rows is only tested, and so is leaving out a lineup that has nothing.
-- **Pooling.** Of a table's lineups, just those with fewer than N possessions are pooled, and none if N is 0. The rest keep their order, and none is lost or repeated. Adding up the pooled ones gives their exact sums. A change is left out just when N is above 0 and it touches only pooled lineups, so the gains and losses that are listed for any other lineup, or for what's unassigned, add up as they do without the option. Reading N, going by the right column, and the count and order of the printed changes are only tested.
-- **The reports** have the text of every stretch that was found, and `compare` has that of every change that pooling doesn't leave out. The wording of that text is only tested, and so is putting the numbers into the tables and headings.
+- **Stretches.** Every play that's made without five a side is in a reported stretch, and so is every row after which the clock runs without them. No row with five a side is in one. No play in a stretch counts for a lineup, apart from a free throw whose foul is outside it.
 
-The proofs about totals and changes take it that a game's two teams have different names, those about stretches that its line numbers rise, and the one about each tenth that its rows are in order of time. The reader sees to all three, which is only tested. The proof about pooled changes takes it that each change's team has a table, which is checked as the report is written.
+Proved of possessions:
+- **Where one ends.** Every attempt is in exactly one possession, which has only one team's attempts and rebounds, from one period. It never goes on past a turnover or the other team's attempt. It goes on past a basket or a made last free throw only if a free throw follows at that stoppage, or the free throw was a flagrant foul's. That a defensive rebound ends it is only tested, and so is telling a real rebound from one of a dead ball.
+- **Offensive rebounds.** A miss and the team's next attempt in that period are one possession, unless the other team has a rebound or an attempt in between. No possession is counted for that miss, or for the team's rebound of it.
+- **Keeping the ball.** If the period's next attempt is the same team's, its possession goes on past a rebound that's counted, a flagrant foul's free throw, or a personal foul's free throw with another to come, such as `1/2`. It also goes on from a basket or such a foul's free throws to more free throws at that stoppage.
+- **Counting them.** Each possession is counted once, for whoever gets its last play, and nothing else is counted. None is counted at a rebound at 0:00. If the last play is a bonus free throw whose foul is missing, the possession should go with the basket. The proof allows either of the two, so that choice is only tested.
 
-Also only tested: the Python, fetching each game and its estimates from it, writing the report out, and that the old ratings in the report are those of the old module run by itself. Python's answers are checked against their types on every call.
+Proved of the numbers:
+- **Totals.** A lineup's new points and possessions grow by just what each game credits to it. Its old ones grow by just what the old module gave for its plays. A rating is points over possessions to the nearest thousandth, with halves going to even.
+- **Changes.** For each lineup, the gains and losses in a game's changes add up to its whole difference between old and new, in points and in possessions. Only that sum is proved. Each single change's numbers, plays and reasons are tested.
+- **Defense.** A play's points and possessions are charged to the five opponents at the moment that decided its credit. They're unassigned for both teams or for neither. Five players are charged with a free throw only if a foul that could have awarded it is by one of them, is a technical or names nobody.
+- **Net totals.** Pts and Poss in `net` are the same as New pts and New poss in `compare`, and a lineup's defense is just what it's charged with. A team's Opp pts, with the unassigned ones, equal the sum of its opponents' final scores. Its Opp poss add up to their possessions against it.
+- **Time.** Each team gets every tenth of a second from a period's first row to 0:00 exactly once. It goes to the lineup on court if there are five a side, and is otherwise unassigned.
+- **Players.** `net` finds each lineup that has any time, points or possessions, and each player in those lineups, once. A player's time, points and possessions are the sums over the lineups that she's in, and the numbers without her are the sums over the rest. Net and On-off are differences of rounded ratings, and are missing just when one of those is.
+- **Pooling.** A table's lineups with fewer than N possessions are pooled, and no others, so none are if N is 0. The rest keep their order, and none is lost or repeated. Every change that touches a lineup that isn't pooled, or `unassigned`, is printed, so those rows are still fully explained.
+
+Only tested:
+- **Reading.** That's all of the Python, fetching each game and its old estimates from it, and reading the command line. Python's answers are checked against their types on every call. The proofs rely on the reader to give each game two teams with different names, rising line numbers and rows in order of time.
+- **The printed tables.** No proof says that a worked-out number reaches the right cell or heading, which lineups get a row in `compare`, or how rows are sorted. So it's only tested that the old ratings match the old module run by itself, and that `net` leaves out a lineup that has nothing.
+- **The printed stretches and changes.** It's proved that each one gets its entry in the report, apart from the changes that pooling leaves out. What an entry says is only tested, including its numbers. So are the entries' count and order.
+- **The printed result of pooling.** It's only tested that pooling goes by the right column, that `others` has the pooled rows' sums, that the other rows keep their numbers, and that a change with only pooled lineups is missing from the report. The proof about pooled changes relies on each change's team having a table, which is checked as the report is written.
 
 The new counts are tested against invented games too, whose inventor knows what each lineup really scored and allowed, and how long it played. The tests have it add what the `invent` command leaves out: flagrant fouls, three-shot trips, technicals at a loose ball, dead-ball rebounds, and fouls and rebounds that the scorer missed. Another test drops substitutions from those games, and expects every checked play by an unlisted player to be in a stretch. A script pools the full reports of invented games by hand, and expects `--min-poss` to print the same.
