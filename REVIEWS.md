@@ -41,3 +41,40 @@ Each of these was seen, and follows README.md or NOTES.md. The first four can gi
 4. **A real rebound after a missed technical is ignored.** A misses at 0:06, B misses a technical at 0:05, and B then gets the loose ball and runs out the clock. B has no possession. This is rare.
 5. **`--min-poss` still prints some changes that name a pooled lineup,** where the ticket says to leave its changes out. That's the open question in NOTES.md. It happens in an ordinary case: a substitution between free throws brings on a lineup that's pooled.
 6. **`compare --players --min-poss 0` names only `--players`,** as an unknown option, where the ticket asks for a message that names both. It does exit with 2, and `net` names both.
+
+## 2027-01-08, at fb34325
+A second look at the same code, where the review above didn't go. One new bug, which gives wrong ratings after a rare slip of the scorer's. The bug and the six points above still stand.
+
+### What was tried
+- 80,000 short random games, half of them with crowded stoppages, against a model that counts possessions and chooses among fouls. It checked each printed change's numbers and plays, that each has a reason, and each stretch's points. The 40,000 games whose trips to the line were whole all agreed. In the rest, free throws could come in any order, and 10 games differed. The two that I read had a trip with no first shot among several fouls, which NOTES.md doesn't settle. The model follows README.md and NOTES.md, but I had read the code first.
+- A league of 30 teams, 1,230 games and about 31,000 lineups, with the same names on every team. Each report took 8 to 11 seconds. The tables were the same with the games in reverse, and a team's were the same from its own games alone.
+- About a dozen games by hand, mostly slips in `lineup` and `sub` rows, and a game with no plays.
+- Running it through a link, with an empty environment, beside another `csv.py` and `box_score.py`, twelve times at once, and with its input or output closed. Odd file names, UTF-16, `--min-poss` around each integer limit, and extreme seeds.
+
+### Bug: a player who was listed twice is still rated after she leaves
+Give this to `compare`, `net` or `net --players`. The scorer wrote `a` twice, and left out the fifth player:
+
+    game,period,clock,team,event,player,detail
+    g,1,10:00,A,lineup,,a;a;b;c;d
+    g,1,10:00,B,lineup,,v;w;x;y;z
+    g,1,9:00,A,sub,f,a
+    g,1,8:00,A,made,b,2
+    g,,,A,final,,2
+    g,,,B,final,,0
+
+**The right answer** is a stretch to the end of the game, with the basket and all 10:00 unassigned. After line 4, `a` has left, so only `b`, `c`, `d` and `f` are known. SPEC.md and rule 4 of NOTES.md leave such play out of the ratings. The program does just that if line 2 has `a;?;b;c;d`. It doesn't take the two for namesakes either, since its own report says "a player is listed twice".
+
+**The program** ends the stretch at line 4, and rates a lineup with the player who has just left:
+
+    Lineup          Min  Pts  Poss  Offense  Opp pts  Opp poss  Defense  Net  +/-
+    a; b; c; d; f  9:00    2     1    2.000        0         0        -    -   +2
+    unassigned     1:00    0     0        -        0         0        -    -   +0
+
+`net --players` gives `a` 9:00 and +2, all from her time on the bench, and B's five are charged with the basket. It's the same if the real fifth player, `e`, scores at 9:30.
+
+### For the owner to decide
+Each of these was seen, and follows README.md or NOTES.md. Each can give a wrong rating.
+
+1. **A basket can keep its points and lose its possession.** `a` scores with five a side, and the bonus's foul is by `vv`, a misspelling, so a stretch begins there. The lineup keeps the 2 points, but the possession is unassigned with the free throw. With one more basket it rates 4.000, and the opponents' Defense is 4.000 too. When the bonus's foul is missing altogether, the possession stays with the basket. Should it here too?
+2. **A misspelled name in a `sub` row is rated as a new player.** `ff` replaces `e`, and `a; b; c; d; ff` is rated until a row names `f`. The stretch starts only there, and nothing points to the row with the slip. README.md's limits say only that a misspelled name leaves play out.
+3. **A dead-ball rebound after a shooting foul adds two possessions.** At one clock, A misses, B fouls, B gets a team rebound, and A makes both free throws. A rates 1.000 for two possessions, and B has an empty one, with no warning. Scorers don't usually log a miss that's fouled, but README.md doesn't tell them not to.
