@@ -1,14 +1,11 @@
 # Notes
 
-## Open questions
-- Should `--min-poss` leave out a change that a pooled lineup shares with a row that's still printed? The ticket leaves out "a pooled lineup's changes", but one change can also move points to a lineup that keeps its row, or to `unassigned`. Without it, that row's difference wouldn't be explained, against rule 5. So such a change is printed whole, and names the pooled lineup too.
-
 ## Rules that must always hold
 1. The points credited to a team's lineups, plus its unassigned points, equal its final score.
 2. A free throw counts for the five who were on court at the foul, whoever has come on since.
 3. An offensive rebound continues the same possession.
 4. A stretch without exactly five known players per side is reported, and nothing in it counts toward a new rating. A free throw goes by its foul, as in rule 2.
-5. The plays that are listed explain the whole difference between a lineup's old and new numbers. With `--min-poss`, that goes for every row but `others`.
+5. The plays that are listed explain the whole difference between a lineup's old and new numbers. With `--min-poss`, that goes for every row but `others`, so a change that a pooled lineup shares with a printed row, `unassigned` included, is printed whole.
 6. The old ratings are the ones that the old module gives.
 7. In the new ratings, no lineup is credited with a field goal attempt, rebound or turnover by a named player who isn't one of its five.
 8. A play never makes a side unknown if its player is on court, or isn't checked.
