@@ -33,6 +33,24 @@ test "an impossible substitution leaves the side unknown until its next lineup r
   expect lineup_after([impossible, "1,8:00,A,lineup,,a;b;c;d;f"]) == "abcdf"
 }
 
+test "a substitution doesn't fit if its named leaver is listed more than once" {
+  players = each("a;a;b;c;d", "a;b;c;a;?", "a;a;a;b;c", "a;b;c;d;e;a")
+  courts = follow(plays_of(["1,9:00,A,lineup,,{players}", "1,8:00,A,sub,{each("f", "?")},a"]))
+  expect courts[3].first == :contradicted(5)
+}
+
+test "a substitution still fits if it's another name, or ?, that's repeated" {
+  courts = follow(plays_of(["1,9:00,A,lineup,,a;a;b;c;d", "1,8:00,A,sub,f,b"]))
+  expect courts[3].first == :listed(["a", "a", "f", "c", "d"])
+
+  leaving = each("?", "g")
+  expect lineup_after([
+    "1,9:00,A,lineup,,a;b;c;?;?",
+    "1,8:00,A,sub,d,{leaving}",
+    "1,7:00,A,sub,f,?",
+  ]) == "abcdf"
+}
+
 const plays_by_f: [Str] = [
   "made,f,2",
   "miss,f,3",

@@ -55,6 +55,15 @@ test "net --players rates each player, on and off the court" with scenarios {
   })
 }
 
+test "a player who was listed twice isn't rated after she leaves" with scenarios {
+  with_tool(() => {
+    expect run_command("compare -", input: off_court_file("listed_twice.csv"))
+      == CommandResult { stdout: off_court_file("listed_twice.txt").utf8_lossy() }
+    expect run_command("net - --players", input: net_file("listed_twice.csv"))
+      == CommandResult { stdout: net_file("listed_twice_players.txt") }
+  })
+}
+
 fn pooled_file(name: Str) -> Text {
   file = pooled_files.first_where(file => file.0 == name) else panic("no such sample")
   file.1.utf8_lossy()
