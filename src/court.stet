@@ -133,6 +133,28 @@ spec fn is_court_after(before: Court, play: Play, after: Court) -> Bool {
   }
 }
 
+spec fn takes_off(play: Play, side: Side, name: Text) -> Bool {
+  play.side == side and play.action is :substitution(_, leaving) and leaving == name
+}
+
+spec fn brings_on(play: Play, side: Side, name: Text) -> Bool {
+  play.side == side and match play.action {
+    :lineup(players) => players.has(name)
+    :substitution(entering, _) => entering == name
+    else => false
+  }
+}
+
+// By the row at `at`, a substitution has taken this player off, and no row has brought her back.
+pub spec fn is_on_bench(plays: [Play], at: Int, side: Side, name: Text) -> Bool {
+  at < plays.size and any left in 0..at + 1 {
+    takes_off(plays[left], side, name)
+      and every since in left..at + 1 { not brings_on(plays[since], side, name) }
+  }
+}
+
+spec fn Floor.lists(self, name: Text) -> Bool { self is :listed(players) and players.has(name) }
+
 // Returns the court as each play leaves it.
 pub fn follow(plays: [Play]) -> List<Court> {
   claim result.size == plays.size
@@ -142,6 +164,15 @@ pub fn follow(plays: [Play]) -> List<Court> {
       play,
       result[at],
     )
+  }
+
+  // Nobody is on court and on the bench at once.
+  claim every at, on_court in result {
+    every side: Side {
+      every name: Text {
+        not (is_on_bench(plays, at, side, name) and on_court.floor(side).lists(name))
+      }
+    }
   }
 
   var courts = List<Court>(), court = Court {}
@@ -157,4 +188,12 @@ pub fn follow(plays: [Play]) -> List<Court> {
   }
 
   courts
+}
+
+// Points, possessions and time all go to a `rated_lineup`, so nobody gets them from the bench.
+pub proof fn nobody_is_rated_from_bench(plays: [Play], at: Size, side: Side) {
+  require at < plays.size
+  claim if follow(plays)[at].rated_lineup(side) is some(five) {
+    every name in five.players { not is_on_bench(plays, at, side, name) }
+  }
 }
