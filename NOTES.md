@@ -14,12 +14,14 @@
 11. Each team has every tenth of a second of its games exactly once, in one lineup or unassigned.
 12. With `--min-poss`, a lineup that keeps its row has the same numbers, in the same order among the rest, as without it.
 13. Without `--min-poss`, or with 0, nothing is pooled or left out.
+14. In the new ratings, a substitution's named leaver isn't on court again until a `lineup` or `sub` row brings her back.
 
 ## Other rules
 - Players stay on court from one period to the next, unless a `lineup` or `sub` row says otherwise.
 - A possession that spans a substitution goes to the lineup that's credited with its last play. Points stay with the lineup that earned them, so a lineup can have points from a possession that it isn't charged with.
 - The old ratings are shown as the old module gives them, stretches included, and the plays that differ are listed among the changes. Its groups that aren't five known players are shown as unassigned.
 - A player who leaves without having been named is taken to be the `?` on court, and the side is known again if that leaves five names. If there's no `?`, or the player who comes on is already there, the side is unknown until its next `lineup` row. Earlier plays aren't filled in afterward.
+- A substitution whose named leaver is listed more than once doesn't fit either, so it too leaves the side unknown until its next `lineup` row. Several `?` aren't a repeated name.
 - Names are compared exactly, apart from the spaces around them.
 - If a stoppage has several fouls of one kind, its trips to the line take them in order. With more fouls than trips, they take the latest personal fouls, or the earliest technical or flagrant ones. A trip with none left shares the foul of the trip before it.
 - A rebound is ignored unless it follows a missed shot or a personal foul's missed last free throw. So is the shooting team's rebound of a missed technical, even if players change or foul in between. So is either team's rebound at 0:00, unless that team makes the period's next attempt.

@@ -92,7 +92,7 @@ Three words are used below. An *attempt* is a shot, a turnover, or a free throw 
 
 Proved of who gets the credit:
 - **Points.** The new points of a team's lineups, plus its unassigned points, equal the sum of its final scores. Once a game is read, it's refused if its plays don't add up to a final score, and for no other reason. What each play is worth is only tested.
-- **Who is on court.** A side has the players of its last `lineup` row, as changed by its substitutions since. It becomes unknown after a substitution that doesn't fit, or when it has five known players and a checked play names someone else. Nothing else changes it. Any five different, known players are one lineup, in whatever order they're listed, and no other group is a lineup.
+- **Who is on court.** A side has the players of its last `lineup` row, as changed by its substitutions since. It becomes unknown after a substitution that doesn't fit, or when it has five known players and a checked play names someone else. Nothing else changes it. A substitution's named leaver isn't on court again until a `lineup` or `sub` row brings her back. Any five different, known players are one lineup, in whatever order they're listed, and no other group is a lineup.
 - **Who gets a play.** A free throw goes to its team's five at the time of the foul, and any other play to its team's five at that play. It's unassigned if there weren't five a side then, or if the free throw's foul is missing. If several fouls could have awarded it, it goes by one of them, but which one is only tested.
 - **Nobody else's play.** In the new ratings, a field goal attempt, a rebound or a turnover that names its player never goes to a lineup that she isn't in. The possession that it's part of still goes by its last play.
 - **Stretches.** Every play that's made without five a side is in a reported stretch, and so is every row after which the clock runs without them. No row with five a side is in one. No play in a stretch counts for a lineup, apart from a free throw whose foul is outside it.

@@ -72,6 +72,7 @@ fn Floor.is_missing_player_of(self, play: Play) -> Bool {
 // Returns none if the substitution can't have happened.
 fn substituted(players: [Text?], entering: Text?, leaving: Text?) -> List<Text?>? {
   if entering is not none and players.has(entering) { return none }
+  if leaving is not none and players.count(player => player == leaving) > 1 { return none }
 
   // Someone who leaves without having been named must be one of the unknown players.
   at = try (players.find(leaving) else players.find_where(player => player is none))
@@ -117,7 +118,12 @@ spec fn is_floor_after(before: Floor, play: Play, after: Floor) -> Bool {
 
   :substitution(entering, leaving) = play.action else return after == before
   replaced = if players.has(leaving) { leaving } else { none }
-  if not players.has(replaced) or (entering is not none and players.has(entering)) {
+  is_listed_twice = leaving is not none and any i in 0..players.size {
+    any j in 0..i { players[i] == leaving and players[j] == leaving }
+  }
+
+  is_already_on = entering is not none and players.has(entering)
+  if not players.has(replaced) or is_listed_twice or is_already_on {
     return after == :contradicted(play.line)
   }
 
