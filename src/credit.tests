@@ -55,6 +55,35 @@ test "a basket doesn't keep a possession that ends with a later trip whose foul 
   ]) == "abcde 2/0, none 1/0, none 1/1"
 }
 
+const basket_then_stretch: List<Str> = ["1,9:00,A,made,a,2", "1,9:00,B,foul,u,"]
+
+test "a basket keeps its possession if only unassigned free throws follow at that stoppage" {
+  made = "1,9:00,A,ft_made,a,1/1"
+  expect credited(basket_then_stretch + [made]) == "abcde 2/1, none 1/0"
+  expect credited(basket_then_stretch + ["1,9:00,A,ft_miss,a,1/1"]) == "abcde 2/1"
+
+  // The second trip's foul is missing.
+  expect credited(basket_then_stretch + [made, "1,9:00,A,ft_made,a,1/1 flagrant"])
+    == "abcde 2/1, none 1/0, none 1/0"
+
+  second_chance: List<Str> = ["1,9:05,A,miss,a,2", "1,9:04,A,rebound,a,"]
+  expect credited(second_chance + basket_then_stretch + [made]) == "abcde 2/1, none 1/0"
+}
+
+test "a possession with anything else after its basket goes by its last play" {
+  missed = basket_then_stretch + ["1,9:00,A,ft_miss,a,1/1"]
+  expect credited(missed + ["1,9:00,A,rebound,b,"]) == "abcde 2/0, none 0/1"
+  expect credited(missed + ["1,8:59,A,ft_miss,a,1/1"]) == "abcde 2/0, none 0/1"
+
+  known_again: List<Str> = ["1,9:00,B,lineup,,u;w;x;y;z", "1,9:00,A,sub,f,e", "1,9:00,B,foul,u,"]
+  expect credited(missed + known_again + ["1,9:00,A,ft_miss,a,1/1"]) == "abcde 2/0, abcdf 0/1"
+
+  expect credited([
+    "1,9:00,A,made,a,2", "1,9:00,B,foul,v,", "1,9:00,A,ft_miss,a,1/1", "1,9:00,B,foul,u,",
+    "1,9:00,A,ft_miss,a,1/1",
+  ]) == "abcde 2/0, none 0/1"
+}
+
 test "a rebound at the buzzer doesn't move the possession to five who never had the ball" {
   rows: List<Str> = [
     "1,0:00,B,foul,v,", "1,0:00,A,ft_made,a,1/2", "1,0:00,A,sub,f,e", "1,0:00,A,ft_miss,a,2/2",

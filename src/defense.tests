@@ -50,6 +50,12 @@ test "a free throw with no foul is unassigned, but its basket's defense keeps th
   expect charged(["1,9:00,A,made,a,2", "1,9:00,B,sub,u,z", throw]) == "vwxyz 2/1, none 1/0"
 }
 
+test "a basket's defense keeps the possession when its bonus's foul is in a stretch" {
+  expect charged([
+    "1,9:00,A,made,a,2", "1,9:00,B,sub,?,z", "1,9:00,B,foul,v,", "1,9:00,A,ft_made,a,1/1",
+  ]) == "vwxyz 2/1, none 1/0"
+}
+
 test "a bonus is charged by its foul, even if the basket is by someone who isn't on court" {
   basket = "1,9:00,A,made,f,2"
   foul = "1,9:00,B,foul,v,"

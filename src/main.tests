@@ -64,6 +64,15 @@ test "a player who was listed twice isn't rated after she leaves" with scenarios
   })
 }
 
+test "a basket keeps its possession when a stretch begins at its bonus's foul" with scenarios {
+  with_tool(() => {
+    expect run_command("compare -", input: off_court_file("bonus_foul.csv"))
+      == CommandResult { stdout: off_court_file("bonus_foul.txt").utf8_lossy() }
+    expect run_command("net -", input: net_file("bonus_in_stretch.csv"))
+      == CommandResult { stdout: net_file("bonus_in_stretch.txt") }
+  })
+}
+
 fn pooled_file(name: Str) -> Text {
   file = pooled_files.first_where(file => file.0 == name) else panic("no such sample")
   file.1.utf8_lossy()

@@ -1,0 +1,10 @@
+game,period,clock,team,event,player,detail
+g,1,10:00,Herons,lineup,,Ada;Bea;Cam;Dee;Eve
+g,1,10:00,Otters,lineup,,Max;Ned;Oli;Pat;Quin
+g,1,9:30,Herons,made,Ada,2
+g,1,9:20,Otters,turnover,Max,
+g,1,9:00,Herons,made,Ada,2
+g,1,9:00,Otters,foul,Nedd,personal
+g,1,9:00,Herons,ft_made,Ada,1/1
+g,,,Herons,final,,5
+g,,,Otters,final,,0
