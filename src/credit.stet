@@ -97,23 +97,37 @@ spec fn is_counted_once(plays: [Play], passage: Passage, credits: [Credit]) -> B
     return every at in passage.positions { credits[at].tally.possessions == 0 }
   }
 
+  lineups = credits.map(given => given.lineup)
   any charged in passage.positions {
-    can_carry_count(plays, passage, charged) and every at in passage.positions {
+    carries_count(plays, lineups, passage, charged) and every at in passage.positions {
       credits[at].tally.possessions == if at == charged { 1 } else { 0 }
     }
   }
 }
 
-// True of a passage's last play, and of a basket if that play is its bonus and has no foul.
-spec fn can_carry_count(plays: [Play], passage: Passage, at: Size) -> Bool {
-  last = passage.positions.last() else return false
-  at == last
-    or (at < last < plays.size
-      and plays[at].action is :shot(shot)
-      and shot.is_made
-      and plays[last].action is :free_throw(_)
-      and plays[last].time == plays[at].time
-      and fouls.is_missing(plays, last))
+// The play is a basket that counts for a lineup, and the rest of its possession is only unassigned
+// free throws at that stoppage.
+spec fn is_closing_basket(plays: [Play], lineups: [Lineup?], passage: Passage, at: Size) -> Bool {
+  at < plays.size == lineups.size
+    and plays[at].action is :shot(shot)
+    and shot.is_made
+    and lineups[at] is not none
+    and every later in passage.positions {
+      later <= at
+        or (later < plays.size
+          and plays[later].action is :free_throw(_)
+          and plays[later].time == plays[at].time
+          and lineups[later] is none)
+    }
+}
+
+// A possession goes with its closing basket, or else by its last play.
+spec fn carries_count(plays: [Play], lineups: [Lineup?], passage: Passage, at: Size) -> Bool {
+  if any basket in passage.positions { is_closing_basket(plays, lineups, passage, basket) } {
+    is_closing_basket(plays, lineups, passage, at)
+  } else {
+    at == passage.positions.last()
+  }
 }
 
 // No lineup is charged for a miss, or for its offensive rebound, if the team gets to try again.
@@ -152,41 +166,53 @@ pub fn count(plays: [Play]) -> Count {
   courts = court.follow(plays)
   passages = possessions.divide(plays)
   earned_at = fouls.earned_at(plays)
-  charged = charged_plays(plays, earned_at, passages)
+  lineups = List.filled_by(plays.size, at => {
+    if earned_at[at] is some(moment) { courts[moment].rated_lineup(plays[at].side) } else { none }
+  })
+
+  charged = charged_plays(plays, earned_at, lineups, passages)
 
   var credits = List<Credit>()
   for at, play in plays {
     invariant credits_all_points(plays[..at], credits)
     invariant every done in 0..at { is_due(plays, courts, done, credits[done].lineup) }
     invariant are_decided_at(credits, courts, earned_at)
+    invariant every done in 0..at { credits[done].lineup == lineups[done] }
     invariant every done in 0..at {
       credits[done].tally.possessions == if charged.has(done) { 1 } else { 0 }
     }
 
-    lineup = if earned_at[at] is some(moment) {
-      courts[moment].rated_lineup(play.side)
-    } else {
-      none
-    }
-
     tally = Tally { points: play.points(), possessions: if charged.has(at) { 1 } else { 0 } }
-    credits.push(Credit { side: play.side, lineup, tally })
+    credits.push(Credit { side: play.side, lineup: lineups[at], tally })
   }
 
+  prove credits.map(given => given.lineup) == lineups
   prove every passage in passages { is_counted_once(plays, passage, credits) } by {
-    one_charge_is_one_count(plays, passage, credits, charged_play(plays, earned_at, passage))
+    one_charge_is_one_count(
+      plays,
+      lineups,
+      passage,
+      credits,
+      charged_play(plays, earned_at, lineups, passage),
+    )
   }
 
   proof second_chances_are_free(plays, passages, credits)
   Count { courts, earned_at, passages, credits }
 }
 
-fn charged_plays(plays: [Play], earned_at: [Size?], passages: [Passage]) -> Set<Size> {
+fn charged_plays(
+  plays: [Play],
+  earned_at: [Size?],
+  lineups: [Lineup?],
+  passages: [Passage],
+) -> Set<Size> {
   proved require fouls.are_earned_at(plays, earned_at)
+  proved require lineups.size == plays.size
   proved require possessions.is_partition(passages, plays.size)
   claim every passage in passages {
-    charged_play(plays, earned_at, passage) returns _ and every at in passage.positions {
-      result.has(at) == (charged_play(plays, earned_at, passage) == at)
+    charged_play(plays, earned_at, lineups, passage) returns _ and every at in passage.positions {
+      result.has(at) == (charged_play(plays, earned_at, lineups, passage) == at)
     }
   }
 
@@ -197,25 +223,26 @@ fn charged_plays(plays: [Play], earned_at: [Size?], passages: [Passage]) -> Set<
     }
 
     invariant every done in 0..index {
-      charged_play(plays, earned_at, passages[done]) returns _
+      charged_play(plays, earned_at, lineups, passages[done]) returns _
         and every at in passages[done].positions {
-          charged.has(at) == (charged_play(plays, earned_at, passages[done]) == at)
+          charged.has(at) == (charged_play(plays, earned_at, lineups, passages[done]) == at)
         }
     }
 
-    if charged_play(plays, earned_at, passage) is some(at) { charged.add(at) }
+    if charged_play(plays, earned_at, lineups, passage) is some(at) { charged.add(at) }
   }
 
   charged
 }
 
 // Returns the play that carries a possession's count, which is normally its last.
-fn charged_play(plays: [Play], earned_at: [Size?], passage: Passage) -> Size? {
+fn charged_play(plays: [Play], earned_at: [Size?], lineups: [Lineup?], passage: Passage) -> Size? {
   proved require fouls.are_earned_at(plays, earned_at)
+  proved require lineups.size == plays.size
   proved require possessions.is_ascending_below(passage.positions, plays.size)
   claim (result is not none) == passage.is_possession
   claim if result is some(at) {
-    passage.positions.has(at) and can_carry_count(plays, passage, at)
+    passage.positions.has(at) and carries_count(plays, lineups, passage, at)
   }
 
   if not passage.is_possession { return none }

@@ -3,14 +3,16 @@ part of credit
 
 proof fn one_charge_is_one_count(
   plays: [Play],
+  lineups: [Lineup?],
   passage: Passage,
   credits: [Credit],
   chosen: Size?,
 ) {
   require possessions.is_ascending_below(passage.positions, credits.size)
+  require credits.map(given => given.lineup) == lineups
   require (chosen is not none) == passage.is_possession
   require if chosen is some(at) {
-    passage.positions.has(at) and can_carry_count(plays, passage, at)
+    passage.positions.has(at) and carries_count(plays, lineups, passage, at)
   }
 
   require every at in passage.positions {
