@@ -1,7 +1,7 @@
 # Notes
 
 ## Rules that must always hold
-1. The points credited to a team's lineups, plus its unassigned points, equal its final score.
+1. The points credited to a team's lineups, plus its unassigned points, equal its final score. Each possession is counted once.
 2. A free throw counts for the five who were on court at the foul, whoever has come on since.
 3. An offensive rebound continues the same possession.
 4. A stretch without exactly five known players per side is reported, and nothing in it counts toward a new rating. A free throw goes by its foul, as in rule 2.
@@ -27,7 +27,7 @@
 - A rebound is ignored unless it follows a missed shot or a personal foul's missed last free throw. So is the shooting team's rebound of a missed technical, even if players change or foul in between. So is either team's rebound at 0:00, unless that team makes the period's next attempt.
 - A second trip to the line at the same stoppage continues the possession, even after a made last free throw or the other team's rebound.
 - A team that misses and then plays again, with no rebound logged, has kept its possession.
-- A possession that ends with a free throw whose foul is missing is unassigned too, unless that was a basket's bonus, shot at the same stoppage.
+- If a basket counts for a lineup, and the rest of its possession is only unassigned free throws at that stoppage, the possession goes with the basket, at both ends. That's so whether they're made or missed, and whether their foul is missing or in a stretch. Their points stay unassigned. Any other possession that ends with an unassigned free throw is unassigned too.
 - If someone who isn't on court scores, and the bonus's foul is logged before the basket, the basket is unassigned, but the free throw and the possession go to the five at the foul, and are charged to their opponents then. With the basket logged first, all of it is unassigned.
 - A lineup with no possessions, or a negative estimate, has no rating. Ratings round half to even, and Change is the difference of the two as shown.
 - Teams are listed in the log's order. `compare` lists lineups by most counted possessions and then by their players' names. It leaves out a lineup with nothing credited either way, and one whose only credits cancel, as a miss and its rebound do in the formula.

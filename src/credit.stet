@@ -170,7 +170,7 @@ pub fn count(plays: [Play]) -> Count {
     if earned_at[at] is some(moment) { courts[moment].rated_lineup(plays[at].side) } else { none }
   })
 
-  charged = charged_plays(plays, earned_at, lineups, passages)
+  charged = charged_plays(plays, lineups, passages)
 
   var credits = List<Credit>()
   for at, play in plays {
@@ -188,31 +188,19 @@ pub fn count(plays: [Play]) -> Count {
 
   prove credits.map(given => given.lineup) == lineups
   prove every passage in passages { is_counted_once(plays, passage, credits) } by {
-    one_charge_is_one_count(
-      plays,
-      lineups,
-      passage,
-      credits,
-      charged_play(plays, earned_at, lineups, passage),
-    )
+    one_charge_is_one_count(plays, lineups, passage, credits, charged_play(plays, lineups, passage))
   }
 
   proof second_chances_are_free(plays, passages, credits)
   Count { courts, earned_at, passages, credits }
 }
 
-fn charged_plays(
-  plays: [Play],
-  earned_at: [Size?],
-  lineups: [Lineup?],
-  passages: [Passage],
-) -> Set<Size> {
-  proved require fouls.are_earned_at(plays, earned_at)
+fn charged_plays(plays: [Play], lineups: [Lineup?], passages: [Passage]) -> Set<Size> {
   proved require lineups.size == plays.size
   proved require possessions.is_partition(passages, plays.size)
   claim every passage in passages {
-    charged_play(plays, earned_at, lineups, passage) returns _ and every at in passage.positions {
-      result.has(at) == (charged_play(plays, earned_at, lineups, passage) == at)
+    charged_play(plays, lineups, passage) returns _ and every at in passage.positions {
+      result.has(at) == (charged_play(plays, lineups, passage) == at)
     }
   }
 
@@ -223,21 +211,20 @@ fn charged_plays(
     }
 
     invariant every done in 0..index {
-      charged_play(plays, earned_at, lineups, passages[done]) returns _
+      charged_play(plays, lineups, passages[done]) returns _
         and every at in passages[done].positions {
-          charged.has(at) == (charged_play(plays, earned_at, lineups, passages[done]) == at)
+          charged.has(at) == (charged_play(plays, lineups, passages[done]) == at)
         }
     }
 
-    if charged_play(plays, earned_at, lineups, passage) is some(at) { charged.add(at) }
+    if charged_play(plays, lineups, passage) is some(at) { charged.add(at) }
   }
 
   charged
 }
 
 // Returns the play that carries a possession's count, which is normally its last.
-fn charged_play(plays: [Play], earned_at: [Size?], lineups: [Lineup?], passage: Passage) -> Size? {
-  proved require fouls.are_earned_at(plays, earned_at)
+fn charged_play(plays: [Play], lineups: [Lineup?], passage: Passage) -> Size? {
   proved require lineups.size == plays.size
   proved require possessions.is_ascending_below(passage.positions, plays.size)
   claim (result is not none) == passage.is_possession
@@ -248,10 +235,16 @@ fn charged_play(plays: [Play], earned_at: [Size?], lineups: [Lineup?], passage: 
   if not passage.is_possession { return none }
   last = try passage.positions.last()
 
-  // A bonus free throw whose foul is missing mustn't take the possession away from its basket.
-  placed = passage.positions.last_where(at => earned_at[at] is not none) else last
-  is_basket = plays[placed].action is :shot(shot) and shot.is_made
-  if is_basket and plays[placed].time == plays[last].time { placed } else { last }
+  // Unassigned free throws mustn't take the possession away from a basket that's rated.
+  placed = passage.positions.last_where(at => {
+    plays[at].action is not :free_throw(_)
+      or lineups[at] is not none
+      or plays[at].time != plays[last].time
+  }) else last
+
+  is_rated_basket =
+    plays[placed].action is :shot(shot) and shot.is_made and lineups[placed] is not none
+  if is_rated_basket and plays[placed].time == plays[last].time { placed } else { last }
 }
 
 // Returns the old module's answers as credits. A group that isn't five known players is unassigned.
