@@ -73,6 +73,13 @@ test "a basket keeps its possession when a stretch begins at its bonus's foul" w
   })
 }
 
+test "a rebound after its team's foul adds no possession" with scenarios {
+  with_tool(() => {
+    expect run_command("net -", input: net_file("dead_ball.csv"))
+      == CommandResult { stdout: net_file("dead_ball.txt") }
+  })
+}
+
 fn pooled_file(name: Str) -> Text {
   file = pooled_files.first_where(file => file.0 == name) else panic("no such sample")
   file.1.utf8_lossy()

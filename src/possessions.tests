@@ -117,6 +117,39 @@ test "the other team's rebound between two trips at one stoppage is a dead ball"
   ]) == "0,2"
 }
 
+test "a defensive rebound between its team's foul and the free throws is a dead ball" {
+  expect possessions_in([
+    "1,{each("9:00", "9:02")},A,miss,a,2",
+    "1,9:00,B,foul,v,{each("personal", "flagrant")}",
+    "1,9:00,B,rebound,{each("w", "")},",
+    "1,9:00,{each("A,sub,f,e", "A,foul,a,", "B,ft_made,v,1/1 technical")}",
+    "1,9:00,A,ft_made,a,1/2 {each("personal", "flagrant")}",
+  ]) == "0,4"
+}
+
+test "a defensive rebound counts unless its team has already stopped the play with a foul" {
+  miss = "1,9:01,A,miss,a,2"
+  rebound = "1,9:00,B,rebound,w,"
+  throw = "1,9:00,A,ft_made,a,1/2"
+  expect possessions_in([miss, rebound, "1,9:00,B,foul,v,", throw]) == "0 1 3"
+
+  other_foul = each("1,9:01,B,foul,v,", "1,9:00,B,foul,v,technical", "1,9:00,A,foul,a,")
+  expect possessions_in([miss, other_foul, rebound, throw]) == "0 2 3"
+}
+
+test "a rebound after its team's foul counts unless the other team's free throw is next, there" {
+  rows: List<Str> = ["1,9:00,A,miss,a,2", "1,9:00,B,foul,v,", "1,9:00,B,rebound,w,"]
+  expect possessions_in(rows + ["1,9:00,A,ft_made,a,1/1 technical"]) == "0 2"
+  expect possessions_in(rows + ["1,9:00,B,ft_made,v,1/2"]) == "0 2,3"
+  expect possessions_in(rows + [each("1,8:59,A,ft_made,a,1/2", "1,9:00,A,made,a,2")]) == "0 2 3"
+}
+
+test "an offensive rebound after its team's foul still counts" {
+  expect possessions_in([
+    "1,9:00,A,miss,a,2", "1,9:00,A,foul,a,", "1,9:00,A,rebound,b,", "1,9:00,B,ft_made,v,1/2",
+  ]) == "0,2 3"
+}
+
 test "a one-and-one is counted rightly when it's logged as README.md says" {
   rebound = "1,8:58,B,rebound,v,"
   expect possessions_in(["1,9:00,A,ft_miss,a,1/1", rebound]) == "0 1"
