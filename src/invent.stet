@@ -194,7 +194,12 @@ fn Simulation.free_throws(
 ) -> (Size, Bool) {
   // If the stoppage had another foul in the log, no reader could tell that this one was missing.
   is_logged = @has_foul_at_stoppage or not @is_odd()
+
+  // Some scorers log the shot that was fouled as a miss, and give it a rebound.
+  has_miss = is_logged and kind == "personal" and attempts > 1 and @is_odd()
+  if has_miss { @write(club, "miss,{player},{attempts}") }
   if is_logged { @foul(club.opponent(), kind) }
+  if has_miss { @dead_ball_rebound() }
 
   // This is taken now, before any substitution between free throws.
   stint = if is_logged { @stint() } else { unassigned }

@@ -71,12 +71,13 @@ test "each lineup's offense, defense and time are what really happened" (seed: I
   expect_true_totals(game(seed, 1, oddity: if is_odd { 0.3 } else { 0.0 }))
 }
 
-test "an odd game has each kind of oddity" {
-  invented = game(1, 1, oddity: 0.3)
-  expect invented.points_without_foul.values().sum() > 0
+test "odd games have each kind of oddity" {
+  invented = List.filled_by(20, number => game(1, number + 1, oddity: 0.3))
+  expect invented[0].points_without_foul.values().sum() > 0
 
   // Each row is cut down to its event and detail.
-  events = invented.rows.lines().map(row => {
+  rows = invented.map(odd => odd.rows).join("")
+  events = rows.lines().map(row => {
     cells = row.split(',').list()
     "{cells[4]} {cells[6]}"
   })
@@ -88,6 +89,7 @@ test "an odd game has each kind of oddity" {
       "2/2 flagrant",
       "3/3 personal",
       "miss 2, made",
+      "miss 2, foul personal, rebound",
       "ft_miss 1/2 personal, rebound",
       "ft_miss 1/1 technical, rebound",
     )

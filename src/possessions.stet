@@ -1,5 +1,5 @@
 // Divides a game into possessions, each of which is one team's turn with the ball.
-import ./games { Play, Side }
+import ./games { GameTime, Play, Side }
 
 // Plays that are counted together, by their positions. It's a possession, or else a single play
 // that's outside any, such as a substitution or a technical free throw.
@@ -183,9 +183,12 @@ fn starts(plays: [Play]) -> List<Size?> {
   }
 
   // An offensive rebound continues the possession of the miss, and so does the play that follows.
+  // No other possession comes between them.
   claim every at in 0..plays.size {
     every miss in 0..at {
-      if follows_own_miss(plays, miss, at) { result[at] is none or result[at] == result[miss] }
+      if follows_own_miss(plays, miss, at) or is_open_miss(plays, miss, at + 1) {
+        result[at] is none or result[at] == result[miss]
+      }
     }
   }
 
@@ -381,9 +384,30 @@ spec fn is_miss(play: Play) -> Bool {
   }
 }
 
-// True of the side's own rebounds, and of substitutions, fouls and technical free throws.
-spec fn leaves_ball_with(side: Side, play: Play) -> Bool {
-  not needs_ball(play) and (play.action is not :rebound or play.side == side)
+// True of the side's own rebounds, a dead ball's after a foul, and substitutions, fouls and
+// technical free throws.
+spec fn leaves_ball_with(side: Side, plays: [Play], at: Int) -> Bool {
+  play = plays.get(at) else return false
+  not needs_ball(play)
+    and (play.action is not :rebound or play.side == side or is_after_whistle(plays, at))
+}
+
+// The play comes between its team's personal or flagrant foul and the other team's free throw, all
+// at one stoppage, when nobody can win the ball.
+spec fn is_after_whistle(plays: [Play], at: Int) -> Bool {
+  opaque
+  play = plays.get(at) else return false
+  has_fouled = any foul in 0..at { stops_play(plays[foul], play.side, play.time) }
+  has_fouled and any next in at + 1..plays.size {
+    is_next_attempt(plays, at, next)
+      and plays[next].action is :free_throw(_)
+      and plays[next].side != play.side
+      and plays[next].time == play.time
+  }
+}
+
+spec fn stops_play(play: Play, side: Side, time: GameTime) -> Bool {
+  play.action is :foul(:personal | :flagrant) and play.side == side and play.time == time
 }
 
 // The play at `at` is by the team that missed at `miss`, and nothing between them took the ball.
@@ -399,6 +423,6 @@ pub spec fn is_second_chance(plays: [Play], miss: Int, at: Int) -> Bool {
 spec fn is_open_miss(plays: [Play], miss: Int, until: Int) -> Bool {
   0 <= miss < until <= plays.size and is_miss(plays[miss]) and every between in miss + 1..until {
     plays[between].time.period == plays[miss].time.period
-      and leaves_ball_with(plays[miss].side, plays[between])
+      and leaves_ball_with(plays[miss].side, plays, between)
   }
 }
