@@ -25,6 +25,7 @@
 - Names are compared exactly, apart from the spaces around them.
 - If a stoppage has several fouls of one kind, its trips to the line take them in order. With more fouls than trips, they take the latest personal fouls, or the earliest technical or flagrant ones. A trip with none left shares the foul of the trip before it.
 - A rebound is ignored unless it follows a missed shot or a personal foul's missed last free throw. So is the shooting team's rebound of a missed technical, even if players change or foul in between. So is either team's rebound at 0:00, unless that team makes the period's next attempt.
+- A defensive rebound, a player's or the team's, is ignored too if its team has already committed a personal or flagrant foul at that stoppage, and the next attempt is the other team's free throw there. One that's logged before the foul counts.
 - A second trip to the line at the same stoppage continues the possession, even after a made last free throw or the other team's rebound.
 - A team that misses and then plays again, with no rebound logged, has kept its possession.
 - If a basket counts for a lineup, and the rest of its possession is only unassigned free throws at that stoppage, the possession goes with the basket, at both ends. That's so whether they're made or missed, and whether their foul is missing or in a stretch. Their points stay unassigned. Any other possession that ends with an unassigned free throw is unassigned too.

@@ -94,7 +94,7 @@ fn ball_after(play: Play) -> Ball {
 type Role = begins | continues | outside
 
 // `latest` is the last play that was part of a possession, and `next` is the next attempt.
-fn role(plays: [Play], at: Size, latest: Size?, next: Size?) -> Role {
+fn role(plays: [Play], at: Size, latest: Size?, next: Size?, is_dead_ball: Bool) -> Role {
   play = plays[at]
   var ball = Ball.lost, is_ours = false, is_same_stoppage = false
   if latest is some(last) and plays[last].time.period == play.time.period {
@@ -116,7 +116,7 @@ fn role(plays: [Play], at: Size, latest: Size?, next: Size?) -> Role {
       if ball is not :loose or is_rebound_of_technical(plays, at) { return :outside }
       if is_after_buzzer(plays, at, next) { return :outside }
       if is_ours { return :continues }
-      if is_between_trips(plays, latest, next) { :outside } else { :begins }
+      if is_dead_ball or is_between_trips(plays, latest, next) { :outside } else { :begins }
     }
     :lineup(_) | :substitution(_, _) | :foul(_) => :outside
   }
@@ -168,6 +168,35 @@ fn next_attempts(plays: [Play]) -> List<Size?> {
   found
 }
 
+// For each play, returns whether its team has fouled at that stoppage, and the other team's free
+// throw is the next attempt there.
+fn dead_balls(plays: [Play], attempts: [Size?]) -> List<Bool> {
+  proved require attempts.size == plays.size
+  proved require every at in 0..plays.size { is_next_attempt(plays, at, attempts[at]) }
+  claim result.size == plays.size
+  claim every at in 0..plays.size { result[at] == is_after_whistle(plays, at) }
+
+  var found = List<Bool>(), fouls = Set<(Side, GameTime)>()
+  for at, play in plays {
+    invariant found.size == at
+    invariant every done in 0..at { found[done] == is_after_whistle(plays, done) }
+    invariant every side: Side {
+      every time: GameTime {
+        fouls.has((side, time)) == any foul in 0..at { stops_play(plays[foul], side, time) }
+      }
+    }
+
+    is_opponent_at_line = attempts[at] is some(next)
+      and plays[next].action is :free_throw(_)
+      and plays[next].side != play.side
+      and plays[next].time == play.time
+    found.push(is_opponent_at_line and fouls.has((play.side, play.time)))
+    if play.action is :foul(:personal | :flagrant) { fouls.add((play.side, play.time)) }
+  }
+
+  found
+}
+
 // For each play, returns the position at which its possession began, or none if it's outside any.
 fn starts(plays: [Play]) -> List<Size?> {
   claim result.size == plays.size
@@ -211,6 +240,7 @@ fn starts(plays: [Play]) -> List<Size?> {
   }
 
   attempts = next_attempts(plays)
+  is_dead_ball = dead_balls(plays, attempts)
   var found = List<Size?>(), start: Size = 0, latest: Size? = none
   for at in 0..plays.size {
     // Each play so far has its answer.
@@ -259,7 +289,7 @@ fn starts(plays: [Play]) -> List<Size?> {
       }
     }
 
-    part = role(plays, at, latest, attempts[at])
+    part = role(plays, at, latest, attempts[at], is_dead_ball[at])
     if part is :begins { start = at }
     if part is :outside {
       found.push(none)

@@ -23,3 +23,4 @@ for kind in ["personal", "technical", "flagrant"]:
 run(random.Random(1).choices([f"{team},{event}" for team in "AB" for event in events], k=40_000))
 
 run(["A,sub,?,e", "B,foul,a,", "A,sub,e,?", "A,ft_made,a,1/1"] * 10_000)
+run(["A,miss,a,2", "B,rebound,,", "A,ft_made,a,1/1"] * 13_000)
