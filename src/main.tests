@@ -80,6 +80,13 @@ test "a rebound after its team's foul adds no possession" with scenarios {
   })
 }
 
+test "a flagrant foul keeps the ball, even if a personal foul's shots come last" with scenarios {
+  with_tool(() => {
+    expect run_command("net -", input: net_file("two_trips.csv"))
+      == CommandResult { stdout: net_file("two_trips.txt") }
+  })
+}
+
 fn pooled_file(name: Str) -> Text {
   file = pooled_files.first_where(file => file.0 == name) else panic("no such sample")
   file.1.utf8_lossy()

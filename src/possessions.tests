@@ -52,6 +52,42 @@ test "the ball is kept after a flagrant foul" {
   expect possessions_in(["1,9:00,A,ft_made,a,2/2 flagrant", "1,8:50,A,made,a,2"]) == "0,1"
 }
 
+test "the ball is kept after a flagrant and a personal foul, whichever is shot first" {
+  flagrant = "1,9:00,A,{each("ft_made", "ft_miss")},b,2/2 flagrant"
+  personal = "1,9:00,A,ft_made,a,2/2"
+  basket = "1,8:50,A,made,a,2"
+  expect possessions_in([personal, flagrant, basket]) == "0,1,2"
+  expect possessions_in([flagrant, personal, basket]) == "0,1,2"
+  expect possessions_in([flagrant, personal, personal, basket]) == "0,1,2,3"
+}
+
+test "after both trips, the other team's attempt or rebound of a miss ends the possession" {
+  flagrant = "1,9:00,A,ft_made,b,2/2 flagrant"
+  basket = "1,8:50,A,made,a,2"
+  expect possessions_in([flagrant, "1,9:00,A,ft_made,a,2/2", "1,8:55,B,miss,v,2", basket])
+    == "0,1 2 3"
+  expect possessions_in([flagrant, "1,9:00,A,ft_miss,a,2/2", "1,8:55,B,rebound,v,", basket])
+    == "0,1 2 3"
+}
+
+test "a flagrant foul doesn't keep the ball at another stoppage, or in another possession" {
+  flagrant = "1,9:00,A,ft_made,b,2/2 flagrant"
+  basket = "1,8:50,A,made,a,2"
+  expect possessions_in([flagrant, "1,8:59,A,ft_made,a,2/2", basket]) == "0,1 2"
+
+  personal = "1,9:00,A,ft_made,a,2/2"
+  expect possessions_in([flagrant, "1,9:00,A,turnover,a,", personal, basket]) == "0,1 2 3"
+  expect possessions_in([flagrant, "1,9:00,B,ft_made,v,2/2", personal, basket]) == "0 1 2 3"
+}
+
+test "a basket ends a possession even at a flagrant foul's stoppage" {
+  expect possessions_in([
+    "1,9:00,A,ft_made,b,2/2 flagrant",
+    "1,9:00,A,made,a,2",
+    "1,8:50,A,made,a,2",
+  ]) == "0,1 2"
+}
+
 test "a rebound between free throws or at the buzzer isn't a possession" {
   expect possessions_in(["1,9:00,A,ft_miss,a,1/2", "1,9:00,B,rebound,,", "1,9:00,A,ft_made,a,2/2"])
     == "0,2"
