@@ -173,8 +173,21 @@ fn Simulation.shoot(edit self, club: Club, player: Str) -> (Size, Ending) {
 
 fn Simulation.draw_foul(edit self, club: Club, player: Str, attempts: Int) -> (Size, Ending) {
   if @is_odd() { return (@flagrant(club, player, attempts), :kept) }
+  if attempts > 1 and @is_odd() { return @two_trips(club, player, attempts) }
   (stint, is_made) = @free_throws(club, player, attempts, "personal")
   (stint, if is_made { :handed_over } else { :missed })
+}
+
+// A personal and a flagrant foul at one stoppage, which are shot in either order.
+fn Simulation.two_trips(edit self, club: Club, player: Str, attempts: Int) -> (Size, Ending) {
+  if @rng.chance(0.5) {
+    _ = @free_throws(club, player, attempts, "personal")
+    return (@flagrant(club, player, 2), :kept)
+  }
+
+  _ = @flagrant(club, player, 2)
+  (stint, is_made) = @free_throws(club, player, attempts, "personal")
+  (stint, if is_made { :kept } else { :missed })
 }
 
 fn Simulation.flagrant(edit self, club: Club, player: Str, attempts: Int) -> Size {

@@ -15,16 +15,19 @@ pub fn divide(plays: [Play]) -> List<Passage> {
   claim every passage in result {
     every from in passage.positions {
       every to in passage.positions {
-        if from < to { can_go_on(plays, from, to) }
+        if from < to { can_go_on(plays, passage.positions[0], from, to) }
       }
     }
   }
 
-  // None is split at a rebound, or in the course of a stoppage's free throws.
+  // None is split at a rebound, in the course of a stoppage's free throws, or after a flagrant
+  // foul.
   claim every passage in result {
     every from in passage.positions {
       every next in from + 1..plays.size {
-        if passage.is_possession and must_go_on(plays, from, next) { passage.positions.has(next) }
+        if passage.is_possession and must_go_on(plays, passage.positions[0], from, next) {
+          passage.positions.has(next)
+        }
       }
     }
   }
@@ -223,19 +226,21 @@ fn starts(plays: [Play]) -> List<Size?> {
 
   claim every at in 0..plays.size {
     every from in 0..at {
-      if result[at] is not none and result[from] == result[at] { can_go_on(plays, from, at) }
+      if result[at] is some(start) and result[from] == start { can_go_on(plays, start, from, at) }
     }
   }
 
   claim every next in 0..plays.size {
     every from in 0..next {
-      if must_go_on(plays, from, next) { result[from] is none or result[from] == result[next] }
+      if result[from] is some(start) and must_go_on(plays, start, from, next) {
+        result[next] == start
+      }
     }
   }
 
   claim every at in 0..plays.size {
-    if result[at] is not none and is_rebound_at_buzzer(plays[at]) {
-      any next in at + 1..plays.size { must_go_on(plays, at, next) }
+    if result[at] is some(start) and is_rebound_at_buzzer(plays[at]) {
+      any next in at + 1..plays.size { must_go_on(plays, start, at, next) }
     }
   }
 
@@ -263,7 +268,7 @@ fn starts(plays: [Play]) -> List<Size?> {
     // Nothing earlier in the open possession should have ended it.
     invariant if latest is some(last) {
       every from in 0..last {
-        if found[from] == start { can_go_on(plays, from, last) }
+        if found[from] == start { can_go_on(plays, start, from, last) }
       }
     }
 
@@ -278,13 +283,13 @@ fn starts(plays: [Play]) -> List<Size?> {
     }
 
     invariant every from in 0..at {
-      if found[from] is not none
+      if found[from] is some(began)
           and attempts[from] is some(next)
-          and must_go_on(plays, from, next) {
+          and must_go_on(plays, began, from, next) {
         if next < at {
           found[from] == found[next]
         } else {
-          found[from] == start and latest is some(last) and must_go_on(plays, last, next)
+          found[from] == start and latest is some(last) and must_go_on(plays, start, last, next)
         }
       }
     }
@@ -346,9 +351,9 @@ pub spec fn joins_second_chances(plays: [Play], passages: [Passage]) -> Bool {
   }
 }
 
-// A possession can't outlast a turnover or the other team's attempt, and only a free throw at the
-// same stoppage takes it past a score.
-spec fn can_go_on(plays: [Play], from: Int, to: Int) -> Bool {
+// The possession that began at `start` can't outlast a turnover or the other team's attempt, and
+// only a free throw at the same stoppage takes it past a closing score.
+spec fn can_go_on(plays: [Play], start: Int, from: Int, to: Int) -> Bool {
   if not (0 <= from < to < plays.size) { return false }
   play = plays[from]
   has_bonus = any at in from + 1..to + 1 {
@@ -356,20 +361,22 @@ spec fn can_go_on(plays: [Play], from: Int, to: Int) -> Bool {
   }
 
   play.action is not :turnover
-    and (has_bonus or not is_closing_score(play))
+    and (has_bonus or not is_closing_score(play, has_had_flagrant(plays, start, from)))
     and every at in from..to + 1 { plays[at].side == play.side or not needs_ball(plays[at]) }
 }
 
 // The play at `from` leaves its team with the ball for the next attempt, which is its own.
-spec fn must_go_on(plays: [Play], from: Int, next: Size) -> Bool {
+spec fn must_go_on(plays: [Play], start: Int, from: Int, next: Size) -> Bool {
   if from < 0 or not is_next_attempt(plays, from, next) { return false }
   play = plays[from]
   is_still_at_line = plays[next].action is :free_throw(_) and plays[next].time == play.time
   same_side_and_period(play, plays[next]) and match play.action {
     :rebound => true
     :shot(shot) => shot.is_made and is_still_at_line
-    :free_throw(throw) =>
-      is_still_at_line or throw.attempt < throw.attempts or throw.foul is :flagrant
+    :free_throw(throw) => is_still_at_line
+      or throw.attempt < throw.attempts
+      or throw.foul is :flagrant
+      or (throw.is_made and has_had_flagrant(plays, start, from))
     else => false
   }
 }
@@ -380,11 +387,25 @@ spec fn is_next_attempt(plays: [Play], at: Int, next: Size?) -> Bool {
     and every between in 0..end { between <= at or not needs_ball(plays[between]) }
 }
 
-spec fn is_closing_score(play: Play) -> Bool {
+// The possession that began at `start` has had a flagrant foul's free throw at this play's
+// stoppage.
+spec fn has_had_flagrant(plays: [Play], start: Int, at: Int) -> Bool {
+  0 <= start
+    and at < plays.size
+    and any earlier in start..at { is_flagrant_throw(plays[earlier], plays[at].time) }
+}
+
+spec fn is_flagrant_throw(play: Play, time: GameTime) -> Bool {
+  play.action is :free_throw(throw) and throw.foul is :flagrant and play.time == time
+}
+
+spec fn is_closing_score(play: Play, is_after_flagrant: Bool) -> Bool {
   match play.action {
     :shot(shot) => shot.is_made
-    :free_throw(throw) =>
-      throw.is_made and throw.foul is :personal and throw.attempt == throw.attempts
+    :free_throw(throw) => throw.is_made
+      and throw.foul is :personal
+      and throw.attempt == throw.attempts
+      and not is_after_flagrant
     else => false
   }
 }
