@@ -68,7 +68,7 @@ Log a one-and-one's first shot as `1/1` if it's missed, and as `1/2` if it's mad
 
 ## How it counts
 - **The old estimate** is shots − players' offensive rebounds + turnovers + 0.44 × free throws, credited to whoever is on court.
-- **A possession ends** with a basket, a made last free throw, a turnover, a defensive rebound or the period. It goes on through an offensive rebound, a basket's bonus free throw, and a flagrant foul's free throws. A technical free throw is outside any possession.
+- **A possession ends** with a basket, a made last free throw, a turnover, a defensive rebound or the period. It goes on through an offensive rebound, a basket's bonus free throw, and a flagrant foul's free throws. Once it has had a flagrant foul's free throw, a made last free throw at the same stoppage doesn't end it. A technical free throw is outside any possession.
 - **A free throw's foul** is an earlier one of its kind, by the other team, with the same period and clock. If there's none, the free throw is unassigned.
 - **While either side lacks exactly five known players,** both teams' points and possessions are unassigned.
 - **A play by someone who isn't on court** makes a side of five known players unknown, from that row until the side's next `lineup` row. Shots, free throws, rebounds, turnovers and fouls are checked, in the order of the rows, even at one clock. A technical foul isn't checked, and nor is a player who is empty or `?`. A free throw still goes by its foul, whoever shoots it.
@@ -98,9 +98,9 @@ Proved of who gets the credit:
 - **Stretches.** Every play that's made without five a side is in a reported stretch, and so is every row after which the clock runs without them. No row with five a side is in one. No play in a stretch counts for a lineup, apart from a free throw whose foul is outside it.
 
 Proved of possessions:
-- **Where one ends.** Every attempt is in exactly one possession, which has only one team's attempts and rebounds, from one period. It never goes on past a turnover or the other team's attempt. It goes on past a basket or a made last free throw only if a free throw follows at that stoppage, or the free throw was a flagrant foul's. That a defensive rebound ends it is only tested, and so is telling a real rebound from one of a dead ball, apart from the case below.
+- **Where one ends.** Every attempt is in exactly one possession, which has only one team's attempts and rebounds, from one period. It never goes on past a turnover or the other team's attempt. It goes on past a basket or a made last free throw only if a free throw follows at that stoppage, or if it's a free throw and the possession has had a flagrant foul's there. That a defensive rebound ends it is only tested, and so is telling a real rebound from one of a dead ball, apart from the case below.
 - **Offensive rebounds.** A miss and the team's next attempt in that period are one possession, unless the other team has a rebound or an attempt in between. A rebound doesn't part them if it comes after its team's personal or flagrant foul, and that next attempt is a free throw at the same stoppage. No possession is counted for that miss, or for any rebound before the attempt.
-- **Keeping the ball.** If the period's next attempt is the same team's, its possession goes on past a rebound that's counted, a flagrant foul's free throw, or a personal foul's free throw with another to come, such as `1/2`. It also goes on from a basket or such a foul's free throws to more free throws at that stoppage.
+- **Keeping the ball.** If the period's next attempt is the same team's, its possession goes on past a rebound that's counted, a flagrant foul's free throw, or a personal foul's free throw with another to come, such as `1/2`. It goes on past any made free throw if it has had a flagrant foul's at that stoppage. It also goes on from a basket or such a foul's free throws to more free throws at that stoppage.
 - **Counting them.** Each possession is counted once, and nothing else is counted. If a basket counts for a lineup, and only unassigned free throws at that stoppage follow it in its possession, the possession goes with the basket. Any other goes to whoever gets its last play. None is counted at a rebound at 0:00.
 
 Proved of the numbers:
@@ -118,4 +118,4 @@ Only tested:
 - **The printed stretches and changes.** It's proved that each one gets its entry in the report, apart from the changes that pooling leaves out. What an entry says is only tested, including its numbers. So are the entries' count and order.
 - **The printed result of pooling.** It's only tested that pooling goes by the right column, that `others` has the pooled rows' sums, that the other rows keep their numbers, and that a change with only pooled lineups is missing from the report. The proof about pooled changes relies on each change's team having a table, which is checked as the report is written.
 
-The new counts are tested against invented games too, whose inventor knows what each lineup really scored and allowed, and how long it played. The tests have it add what the `invent` command leaves out: flagrant fouls, three-shot trips, technicals at a loose ball, dead-ball rebounds, misses on which the shooter was fouled, and fouls and rebounds that the scorer missed. Another test drops substitutions from those games, and expects every checked play by an unlisted player to be in a stretch. A script pools the full reports of invented games by hand, and expects `--min-poss` to print the same.
+The new counts are tested against invented games too, whose inventor knows what each lineup really scored and allowed, and how long it played. The tests have it add what the `invent` command leaves out: flagrant fouls, two trips at one stoppage, three-shot trips, technicals at a loose ball, dead-ball rebounds, misses on which the shooter was fouled, and fouls and rebounds that the scorer missed. Another test drops substitutions from those games, and expects every checked play by an unlisted player to be in a stretch. A script pools the full reports of invented games by hand, and expects `--min-poss` to print the same.

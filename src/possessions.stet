@@ -82,12 +82,14 @@ fn grouped(began: [Size?]) -> List<Passage> {
 // Where a team's play leaves the ball.
 type Ball = held | loose | scored | lost
 
-fn ball_after(play: Play) -> Ball {
+// `flagrants` has the stoppages at which the possession has had a flagrant foul's free throw.
+fn ball_after(play: Play, flagrants: Set<GameTime>) -> Ball {
   match play.action {
     :shot(shot) => if shot.is_made { :scored } else { :loose }
-    // After a flagrant foul's free throws, the team keeps the ball.
+    // After a flagrant foul's free throws, the team keeps the ball, even if it then makes a
+    // personal foul's.
     :free_throw(throw) if throw.foul is :personal and throw.attempt == throw.attempts => {
-      if throw.is_made { :scored } else { :loose }
+      if not throw.is_made { :loose } else if flagrants.has(play.time) { :held } else { :scored }
     }
     :turnover => :lost
     else => :held
@@ -97,11 +99,18 @@ fn ball_after(play: Play) -> Ball {
 type Role = begins | continues | outside
 
 // `latest` is the last play that was part of a possession, and `next` is the next attempt.
-fn role(plays: [Play], at: Size, latest: Size?, next: Size?, is_dead_ball: Bool) -> Role {
+fn role(
+  plays: [Play],
+  at: Size,
+  latest: Size?,
+  next: Size?,
+  is_dead_ball: Bool,
+  flagrants: Set<GameTime>,
+) -> Role {
   play = plays[at]
   var ball = Ball.lost, is_ours = false, is_same_stoppage = false
   if latest is some(last) and plays[last].time.period == play.time.period {
-    ball = ball_after(plays[last])
+    ball = ball_after(plays[last], flagrants)
     is_ours = plays[last].side == play.side
     is_same_stoppage = plays[last].time == play.time
   }
@@ -247,6 +256,7 @@ fn starts(plays: [Play]) -> List<Size?> {
   attempts = next_attempts(plays)
   is_dead_ball = dead_balls(plays, attempts)
   var found = List<Size?>(), start: Size = 0, latest: Size? = none
+  var flagrants = Set<GameTime>()
   for at in 0..plays.size {
     // Each play so far has its answer.
     invariant found.size == at
@@ -265,7 +275,15 @@ fn starts(plays: [Play]) -> List<Size?> {
       }
     }
 
+    invariant every time: GameTime {
+      flagrants.has(time) == any done in start..at { is_flagrant_throw(plays[done], time) }
+    }
+
     // Nothing earlier in the open possession should have ended it.
+    invariant every done in start..at {
+      plays[done].side == plays[start].side or not needs_ball(plays[done])
+    }
+
     invariant if latest is some(last) {
       every from in 0..last {
         if found[from] == start { can_go_on(plays, start, from, last) }
@@ -294,8 +312,16 @@ fn starts(plays: [Play]) -> List<Size?> {
       }
     }
 
-    part = role(plays, at, latest, attempts[at], is_dead_ball[at])
-    if part is :begins { start = at }
+    part = role(plays, at, latest, attempts[at], is_dead_ball[at], flagrants)
+    if part is :begins {
+      start = at
+      flagrants.clear()
+    }
+
+    if plays[at].action is :free_throw(throw) and throw.foul is :flagrant {
+      flagrants.add(plays[at].time)
+    }
+
     if part is :outside {
       found.push(none)
     } else {
