@@ -87,6 +87,14 @@ test "a flagrant foul keeps the ball, even if a personal foul's shots come last"
   })
 }
 
+test "the break between periods is one stopped clock" with scenarios {
+  game = each("break", "break_stretches")
+  with_tool(() => {
+    expect run_command("net -", input: net_file("{game}.csv"))
+      == CommandResult { stdout: net_file("{game}.txt") }
+  })
+}
+
 fn pooled_file(name: Str) -> Text {
   file = pooled_files.first_where(file => file.0 == name) else panic("no such sample")
   file.1.utf8_lossy()

@@ -19,6 +19,30 @@ test "a stretch is reported even if only the clock runs in it" {
   expect stretch.teams[1].problems.is_empty()
 }
 
+test "a gap that opens and closes in the break between periods isn't a stretch" {
+  expect stretches_in(starters + ["1,0:00,A,sub,?,e", "{each(2, 3)},12:00,A,sub,f,?"]).is_empty()
+}
+
+test "a gap from the break is a stretch from where it's played on, with just the problems then" {
+  rows: List<Str> = ["1,0:00,A,sub,?,e", "2,12:00,A,lineup,,a;b;c;d", "2,11:00,A,lineup,,a;b;c;d;e"]
+  [stretch] = stretches_in(starters + rows) else panic("expected one stretch")
+  expect stretch.from.line == 5 and stretch.until?.line == 6
+  expect stretch.teams[0].problems == [Problem.wrong_count(4)]
+}
+
+test "a stretch that runs into the break doesn't list a problem that's only in the break" {
+  rows: List<Str> = ["1,1:00,A,sub,?,e", "1,0:00,B,sub,?,z", "2,12:00,B,sub,z,?"]
+  [stretch] = stretches_in(starters + rows) else panic("expected one stretch")
+  expect stretch.teams[0].problems == [Problem.unknown_player]
+  expect stretch.teams[1].problems.is_empty()
+}
+
+test "a gap at 0:00 is still a stretch if a play is made in it" {
+  rows: List<Str> = ["1,0:00,A,sub,?,e", "1,0:00,B,foul,v,", "2,12:00,A,sub,f,?"]
+  [stretch] = stretches_in(starters + rows) else panic("expected one stretch")
+  expect stretch.from.line == 5 and stretch.until?.line == 6
+}
+
 test "a game with no lineups is one stretch" {
   [stretch] =
     stretches_in(["1,9:00,A,made,a,2", "2,8:00,A,made,a,3"], 5) else panic("expected one stretch")
