@@ -71,7 +71,7 @@ fn tenths_after(plays: [Play], at: Size) -> Int {
 }
 
 // The clock runs from a row's time to that of the period's next row, or else to 0:00.
-spec fn time_run(plays: [Play], at: Int) -> Int {
+pub spec fn time_run(plays: [Play], at: Int) -> Int {
   play = plays.get(at) else return 0
   next = plays.get(at + 1) else return play.time.tenths_left
   play.time.tenths_left

@@ -3,6 +3,7 @@ import ./court { Court, Floor }
 import ./credit { Count }
 import ./fouls
 import ./games { Game, GameTime, Play, Side }
+import ./minutes
 
 // The positions from `start` up to `end`, where both sides are known again or the game is over.
 data Span { start: Size, end: Size } where start < end
@@ -17,9 +18,9 @@ fn is_played_on(plays: [Play], at: Size) -> Bool {
 // ends.
 spec fn is_in_use(plays: [Play], at: Int) -> Bool {
   play = plays.get(at) else return false
-  next = plays.get(at + 1) else return true
   play.action is :shot(_) | :free_throw(_) | :rebound | :turnover | :foul(_)
-    or next.time != play.time
+    or minutes.time_run(plays, at) > 0
+    or at == plays.size - 1
 }
 
 fn spans(plays: [Play], courts: [Court]) -> List<Span> {
@@ -100,9 +101,14 @@ spec fn Stretch.covers(self, play: Play) -> Bool {
 }
 
 // The stretches cover each court that's in use without five a side, and no court that has five.
+// Each begins at a court that's in use, so none warns of play left out when none was.
 pub spec fn are_reported(game: Game, courts: [Court], reported: [Stretch]) -> Bool {
   opaque
-  courts.size == game.plays.size and every at, play in game.plays {
+  begin_in_use = every stretch in reported {
+    any at, play in game.plays { play == stretch.from and is_in_use(game.plays, at) }
+  }
+
+  begin_in_use and courts.size == game.plays.size and every at, play in game.plays {
     is_covered = any stretch in reported { stretch.game == game.name and stretch.covers(play) }
     if courts[at].is_five_a_side() {
       not is_covered
@@ -150,6 +156,12 @@ pub proof fn nothing_left_out_is_rated(game: Game) {
 }
 
 fn problems_in(span: Span, plays: [Play], courts: [Court], side: Side) -> List<Problem> {
+  claim every problem: Problem {
+    result.has(problem) == any at in span.start..span.end {
+      is_in_use(plays, at) and problem_with(courts[at].floor(side)) == problem
+    }
+  }
+
   var problems = Set<Problem>()
   for at in span.start..span.end {
     problem = problem_with(courts[at].floor(side)) else continue
