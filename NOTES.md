@@ -39,6 +39,6 @@
 - Min is exact, and written like the clock, as in `3:41.5` or `2996:29`. Numbers in tables have no commas.
 - One name on two teams is two players.
 - A period with no rows has no time, and a `final` row's period and clock don't count.
-- A gap that opens and closes between `lineup` or `sub` rows, with the clock stopped and nothing played, isn't a stretch.
+- A gap that opens and closes between `lineup` or `sub` rows, with the clock stopped and nothing played, isn't a stretch. In deciding what's a stretch, where it begins and which problems it lists, the break from 0:00 to the next period's first row is one stopped clock. A gap that the game ends on is still a stretch.
 - A stretch's unassigned points include the free throws for its fouls, and any that are shot in it with no foul in the log.
 - A line ends in LF, CRLF or CR. An `invalid CSV` refusal names the line where the broken row begins, and text that isn't UTF-8 is refused at the line of its first bad byte. Anywhere else, a row with a quoted line break goes by its last line.

@@ -95,7 +95,7 @@ Proved of who gets the credit:
 - **Who is on court.** A side has the players of its last `lineup` row, as changed by its substitutions since. It becomes unknown after a substitution that doesn't fit, or when it has five known players and a checked play names someone else. Nothing else changes it. A substitution's named leaver isn't on court again until a `lineup` or `sub` row brings her back. Any five different, known players are one lineup, in whatever order they're listed, and no other group is a lineup.
 - **Who gets a play.** A free throw goes to its team's five at the time of the foul, and any other play to its team's five at that play. It's unassigned if there weren't five a side then, or if the free throw's foul is missing. If several fouls could have awarded it, it goes by one of them, but which one is only tested.
 - **Nobody else's play.** In the new ratings, a field goal attempt, a rebound or a turnover that names its player never goes to a lineup that she isn't in. The possession that it's part of can still go to another lineup.
-- **Stretches.** Every play that's made without five a side is in a reported stretch, and so is every row after which the clock runs without them. No row with five a side is in one. No play in a stretch counts for a lineup, apart from a free throw whose foul is outside it.
+- **Stretches.** Every play that's made without five a side is in a reported stretch, and so is every row after which the clock runs without them. No row with five a side is in one. Each begins at such a play or row, or at the game's last row. The clock doesn't run in the break between periods. No play in a stretch counts for a lineup, apart from a free throw whose foul is outside it.
 
 Proved of possessions:
 - **Where one ends.** Every attempt is in exactly one possession, which has only one team's attempts and rebounds, from one period. It never goes on past a turnover or the other team's attempt. It goes on past a basket or a made last free throw only if a free throw follows at that stoppage, or if it's a free throw and the possession has had a flagrant foul's there. That a defensive rebound ends it is only tested, and so is telling a real rebound from one of a dead ball, apart from the case below.

@@ -61,7 +61,7 @@ pub fn Timesheet.add_game(edit self, plays: [Play], courts: [Court], side: Side)
   proof rows_fill_periods(plays, plays.size)
 }
 
-fn tenths_after(plays: [Play], at: Size) -> Int {
+pub fn tenths_after(plays: [Play], at: Size) -> Int {
   now = plays[at].time
   if plays.get(at + 1) is some(next) and next.time.period == now.period {
     now.tenths_left - next.time.tenths_left

@@ -8,10 +8,11 @@ import ./minutes
 // The positions from `start` up to `end`, where both sides are known again or the game is over.
 data Span { start: Size, end: Size } where start < end
 
-// A court doesn't matter if it only stands between two changes of players, with the clock stopped.
+// A court doesn't matter if it only stands between two changes of players, with the clock stopped,
+// as it is in the break between periods.
 fn is_played_on(plays: [Play], at: Size) -> Bool {
   if not plays[at].changes_players() { return true }
-  at + 1 == plays.size or plays[at + 1].time != plays[at].time
+  at + 1 == plays.size or minutes.tenths_after(plays, at) > 0
 }
 
 // The court at this position has a play made on it, or stands while the clock runs or the game
