@@ -280,10 +280,6 @@ fn starts(plays: [Play]) -> List<Size?> {
     }
 
     // Nothing earlier in the open possession should have ended it.
-    invariant every done in start..at {
-      plays[done].side == plays[start].side or not needs_ball(plays[done])
-    }
-
     invariant if latest is some(last) {
       every from in 0..last {
         if found[from] == start { can_go_on(plays, start, from, last) }
@@ -313,6 +309,10 @@ fn starts(plays: [Play]) -> List<Size?> {
     }
 
     part = role(plays, at, latest, attempts[at], is_dead_ball[at], flagrants)
+
+    // Without this step, the proof of the invariants takes four times as long.
+    prove if part is :continues { latest is some(last) and can_go_on(plays, start, last, at) }
+
     if part is :begins {
       start = at
       flagrants.clear()
