@@ -95,12 +95,12 @@ Proved of who gets the credit:
 - **Who is on court.** A side has the players of its last `lineup` row, as changed by its substitutions since. It becomes unknown after a substitution that doesn't fit, or when it has five known players and a checked play names someone else. Nothing else changes it. A substitution's named leaver isn't on court again until a `lineup` or `sub` row brings her back. Any five different, known players are one lineup, in whatever order they're listed, and no other group is a lineup.
 - **Who gets a play.** A free throw goes to its team's five at the time of the foul, and any other play to its team's five at that play. It's unassigned if there weren't five a side then, or if the free throw's foul is missing. If several fouls could have awarded it, it goes by one of them, but which one is only tested.
 - **Nobody else's play.** In the new ratings, a field goal attempt, a rebound or a turnover that names its player never goes to a lineup that she isn't in. The possession that it's part of can still go to another lineup.
-- **Stretches.** Every play that's made without five a side is in a reported stretch, and so is every row after which the clock runs without them. No row with five a side is in one. Each begins at such a play or row, or at the game's last row. The clock doesn't run in the break between periods. No play in a stretch counts for a lineup, apart from a free throw whose foul is outside it.
+- **Stretches.** Every play that's made without five a side is in a reported stretch, and so is every row after which the clock runs without them, which it doesn't in the break between periods. Each stretch begins at such a play or row, or at the game's last row. No row with five a side is in one. No play in a stretch counts for a lineup, apart from a free throw whose foul is outside it.
 
 Proved of possessions:
-- **Where one ends.** Every attempt is in exactly one possession, which has only one team's attempts and rebounds, from one period. It never goes on past a turnover or the other team's attempt. It goes on past a basket or a made last free throw only if a free throw follows at that stoppage, or if it's a free throw and the possession has had a flagrant foul's there. That a defensive rebound ends it is only tested, and so is telling a real rebound from one of a dead ball, apart from the case below.
+- **Where one ends.** Every attempt is in exactly one possession, which has only one team's attempts and rebounds, from one period. It never goes on past a turnover or the other team's attempt. It goes on past a basket or a made last free throw only if a free throw follows at that stoppage, or if that score is a free throw and the possession has had a flagrant foul's free throw there. That a defensive rebound ends it is only tested, and so is telling a real rebound from one of a dead ball, apart from the case below.
 - **Offensive rebounds.** A miss and the team's next attempt in that period are one possession, unless the other team has a rebound or an attempt in between. A rebound doesn't part them if it comes after its team's personal or flagrant foul, and that next attempt is a free throw at the same stoppage. No possession is counted for that miss, or for any rebound before the attempt.
-- **Keeping the ball.** If the period's next attempt is the same team's, its possession goes on past a rebound that's counted, a flagrant foul's free throw, or a personal foul's free throw with another to come, such as `1/2`. It goes on past any made free throw if it has had a flagrant foul's at that stoppage. It also goes on from a basket or such a foul's free throws to more free throws at that stoppage.
+- **Keeping the ball.** If the period's next attempt is the same team's, its possession goes on past a rebound that's counted, a flagrant foul's free throw, or a personal foul's free throw with another to come, such as `1/2`. It also goes on from a basket or such a foul's free throws to more free throws at that stoppage. Once it has had a flagrant foul's free throw, it goes on past any that's made at that stoppage.
 - **Counting them.** Each possession is counted once, and nothing else is counted. If a basket counts for a lineup, and only unassigned free throws at that stoppage follow it in its possession, the possession goes with the basket. Any other goes to whoever gets its last play. None is counted at a rebound at 0:00.
 
 Proved of the numbers:

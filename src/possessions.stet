@@ -99,6 +99,7 @@ fn ball_after(play: Play, flagrants: Set<GameTime>) -> Ball {
 type Role = begins | continues | outside
 
 // `latest` is the last play that was part of a possession, and `next` is the next attempt.
+// `flagrants` is for the possession that `latest` is in.
 fn role(
   plays: [Play],
   at: Size,
