@@ -18,7 +18,7 @@
 
 ## Other rules
 - Players stay on court from one period to the next, unless a `lineup` or `sub` row says otherwise.
-- A possession that spans a substitution goes to the lineup that's credited with its last play. Points stay with the lineup that earned them, so a lineup can have points from a possession that it isn't charged with.
+- A possession that spans a substitution goes to the lineup that's credited with its last play, unless it goes with a basket, as below. Points stay with the lineup that earned them, so a lineup can have points from a possession that it isn't charged with.
 - The old ratings are shown as the old module gives them, stretches included, and the plays that differ are listed among the changes. Its groups that aren't five known players are shown as unassigned.
 - A player who leaves without having been named is taken to be the `?` on court, and the side is known again if that leaves five names. If there's no `?`, or the player who comes on is already there, the side is unknown until its next `lineup` row. Earlier plays aren't filled in afterward.
 - A substitution whose named leaver is listed more than once doesn't fit either, so it too leaves the side unknown until its next `lineup` row. Several `?` aren't a repeated name.
