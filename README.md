@@ -9,12 +9,12 @@ Build it with `stet build`, which needs Python 3.11 or later and a C compiler. K
 
     tmp/main compare games/scrimmage.csv                      # a short invented game
     tmp/main invent --games 5 --seed 7 | tmp/main compare -   # full invented games
-    tmp/main net games/net/two_games.csv                      # offense, defense and minutes
-    tmp/main net games/net/two_games.csv --players            # the same by player, with on-off
-    tmp/main compare games/pooled/bench.csv --min-poss 2      # pool the lineups that hardly played
+    tmp/main net games/two_games.csv                          # offense, defense and minutes
+    tmp/main net games/two_games.csv --players                # the same by player, with on-off
+    tmp/main compare games/bench.csv --min-poss 2             # pool the lineups that hardly played
     python3 legacy/box_score.py games/scrimmage.csv           # the old module by itself
 
-The first prints [games/scrimmage.txt](games/scrimmage.txt), where a change looks like this:
+The first prints [games/scrimmage.compare.txt](games/scrimmage.compare.txt), where a change looks like this:
 
     scrimmage, period 1, Herons
       2:05 personal foul by Ned (line 8)

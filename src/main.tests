@@ -2,124 +2,51 @@
 import server/scenarios { CommandResult, run_command, write_file }
 import ./helpers { log_of }
 
-const scrimmage: [u8] = embed "../games/scrimmage.csv"
-const scrimmage_report: [u8] = embed "../games/scrimmage.txt"
-const off_court_files = embed "../games/off_court/"
-const net_files = embed "../games/net/"
-const pooled_files = embed "../games/pooled/"
+// A saved report is named after its log and its command, so bench.net--min-poss=2.txt is what
+// `net bench.csv --min-poss 2` prints. To add a sample, just add its files.
+const samples = embed "../games/"
+
+fn sample(name: Str) -> Text {
+  file = samples.first_where(file => file.0 == name) else panic("there's no sample called {name}")
+  file.1.utf8_lossy()
+}
+
+fn sample_names(ending: Str) -> List<Text> {
+  samples.filter(file => file.0.ends_with(ending)).map(file => "{file.0}")
+}
 
 fn with_tool(scene: fn()) {
-  scenarios.run(main, autostart: false, files: [("scrimmage.csv", scrimmage)], scene)
+  log = sample("scrimmage.csv")
+  scenarios.run(main, autostart: false, files: [("scrimmage.csv", log.bytes)], scene)
+}
+
+test "each saved report is what the command in its name prints" with scenarios {
+  report = each(sample_names(".txt"))
+  [log, command, _] = report.split('.').list() else panic("{report} isn't LOG.COMMAND.txt")
+  (name, options) = command.replace("--", " --").replace("=", " ").cut(' ')
+  with_tool(() => {
+    expect run_command("{name} - {options else ""}", input: sample("{log}.csv"))
+      == CommandResult { stdout: sample(report) }
+  })
+}
+
+test "each sample log has a saved report" {
+  log = each(sample_names(".csv")).trim_suffix("csv")
+  expect sample_names(".txt").any(report => report.starts_with(log))
 }
 
 test "a log is read from a file or from standard input" with scenarios {
   with_tool(() => {
     from_file = run_command("compare scrimmage.csv")
-    expect from_file.exit_code == 0 and from_file.stdout.bytes == scrimmage_report
-    expect run_command("compare -", input: scrimmage) == from_file
-  })
-}
-
-fn off_court_file(name: Str) -> List<u8> {
-  file = off_court_files.first_where(file => file.0 == name) else panic("no such sample")
-  file.1
-}
-
-test "the play is left out after someone who isn't on court turns up" with scenarios {
-  game =
-    each("basket", "foul", "free_throw", "rebound_after_leaving", "unknown_opponent", "unchecked")
-  with_tool(() => {
-    ran = run_command("compare -", input: off_court_file("{game}.csv"))
-    expect ran == CommandResult { stdout: off_court_file("{game}.txt").utf8_lossy() }
-  })
-}
-
-fn net_file(name: Str) -> Text {
-  file = net_files.first_where(file => file.0 == name) else panic("no such sample")
-  file.1.utf8_lossy()
-}
-
-test "net rates each lineup at both ends" with scenarios {
-  game = each("free_throws", "periods", "stretches", "bonus", "two_games")
-  with_tool(() => {
-    expect run_command("net -", input: net_file("{game}.csv"))
-      == CommandResult { stdout: net_file("{game}.txt") }
-  })
-}
-
-test "net --players rates each player, on and off the court" with scenarios {
-  game = each("two_games", "stretches")
-  with_tool(() => {
-    expect run_command("net - --players", input: net_file("{game}.csv"))
-      == CommandResult { stdout: net_file("{game}_players.txt") }
-  })
-}
-
-test "a player who was listed twice isn't rated after she leaves" with scenarios {
-  with_tool(() => {
-    expect run_command("compare -", input: off_court_file("listed_twice.csv"))
-      == CommandResult { stdout: off_court_file("listed_twice.txt").utf8_lossy() }
-    expect run_command("net - --players", input: net_file("listed_twice.csv"))
-      == CommandResult { stdout: net_file("listed_twice_players.txt") }
-  })
-}
-
-test "a basket keeps its possession when a stretch begins at its bonus's foul" with scenarios {
-  with_tool(() => {
-    expect run_command("compare -", input: off_court_file("bonus_foul.csv"))
-      == CommandResult { stdout: off_court_file("bonus_foul.txt").utf8_lossy() }
-    expect run_command("net -", input: net_file("bonus_in_stretch.csv"))
-      == CommandResult { stdout: net_file("bonus_in_stretch.txt") }
-  })
-}
-
-test "a rebound after its team's foul adds no possession" with scenarios {
-  with_tool(() => {
-    expect run_command("net -", input: net_file("dead_ball.csv"))
-      == CommandResult { stdout: net_file("dead_ball.txt") }
-  })
-}
-
-test "a flagrant foul keeps the ball, even if a personal foul's shots come last" with scenarios {
-  with_tool(() => {
-    expect run_command("net -", input: net_file("two_trips.csv"))
-      == CommandResult { stdout: net_file("two_trips.txt") }
-  })
-}
-
-test "the break between periods is one stopped clock" with scenarios {
-  game = each("break", "break_stretches")
-  with_tool(() => {
-    expect run_command("net -", input: net_file("{game}.csv"))
-      == CommandResult { stdout: net_file("{game}.txt") }
-  })
-}
-
-fn pooled_file(name: Str) -> Text {
-  file = pooled_files.first_where(file => file.0 == name) else panic("no such sample")
-  file.1.utf8_lossy()
-}
-
-test "net --min-poss pools the lineups with too few possessions" with scenarios {
-  (game, minimum) = each(("bench", 2), ("two_games", 2), ("only_defense", 1), ("only_defense", 0))
-  with_tool(() => {
-    expect run_command("net - --min-poss {minimum}", input: pooled_file("{game}.csv"))
-      == CommandResult { stdout: pooled_file("{game}_net_{minimum}.txt") }
-  })
-}
-
-test "compare --min-poss pools them too, and leaves out their changes" with scenarios {
-  game = each("bench", "stretch")
-  with_tool(() => {
-    expect run_command("compare - --min-poss 2", input: pooled_file("{game}.csv"))
-      == CommandResult { stdout: pooled_file("{game}_compare_2.txt") }
+    expect from_file == CommandResult { stdout: sample("scrimmage.compare.txt") }
+    expect run_command("compare -", input: sample("scrimmage.csv")) == from_file
   })
 }
 
 test "compare --min-poss 0 pools nothing" with scenarios {
   with_tool(() => {
     expect run_command("compare scrimmage.csv --min-poss 0")
-      == CommandResult { stdout: scrimmage_report.utf8_lossy() }
+      == CommandResult { stdout: sample("scrimmage.compare.txt") }
   })
 }
 
@@ -128,7 +55,7 @@ test "--min-poss takes only a whole number, 0 or more" with scenarios {
   wrong = each("1.5", "2.0", "-1", "two", "1e3", "")
   with_tool(() => {
     stderr = "lineups: --min-poss must be a whole number, 0 or more (see --help)\n"
-    expect run_command("{command} - --min-poss={wrong}", input: pooled_file("only_defense.csv"))
+    expect run_command("{command} - --min-poss={wrong}", input: sample("only_defense.csv"))
       == CommandResult { exit_code: 2, stderr }
   })
 }
@@ -146,14 +73,15 @@ test "--min-poss can't be given with --players" with scenarios {
   options = each("--players --min-poss 2", "--min-poss 0 --players")
   with_tool(() => {
     stderr = "lineups: --min-poss can't be given with --players (see --help)\n"
-    expect run_command("net - {options}", input: pooled_file("only_defense.csv"))
+    expect run_command("net - {options}", input: sample("only_defense.csv"))
       == CommandResult { exit_code: 2, stderr }
   })
 }
 
 test "net refuses a game whose plays miss its final score" with scenarios {
   with_tool(() => {
-    write_file("log.csv", net_file("free_throws.csv").replace("Otters,final,,5", "Otters,final,,6"))
+    log = sample("subs_between_free_throws.csv")
+    write_file("log.csv", log.replace("Otters,final,,5", "Otters,final,,6"))
     stderr = "lineups: game g: the plays of Otters add up to 5, but its final score is 6\n"
     expect run_command("net log.csv") == CommandResult { exit_code: 1, stderr }
   })

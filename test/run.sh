@@ -4,4 +4,4 @@ set -eu
 project=$(dirname "$0")/..
 
 "$PROGRAM" compare "$project/games/scrimmage.csv" > report
-diff "$project/games/scrimmage.txt" report
+diff "$project/games/scrimmage.compare.txt" report
