@@ -8,7 +8,7 @@ const samples = embed "../games/"
 
 fn sample(name: Str) -> Text {
   file = samples.first_where(file => file.0 == name) else panic("there's no sample called {name}")
-  file.1.utf8_lossy()
+  file.1.utf8() else panic("{name} isn't UTF-8")
 }
 
 fn sample_names(ending: Str) -> List<Text> {
@@ -100,6 +100,22 @@ test "a mistake in the log is reported with its line" with scenarios {
   with_tool(() => {
     expect run_command("compare -", input: log_of(["1,5:00,A,made,a,4"]))
       == CommandResult { exit_code: 1, stderr: "lineups: line 2: a shot must be worth 2 or 3\n" }
+  })
+}
+
+test "an unknown event is refused at its line" with scenarios {
+  log = """
+    game,period,clock,team,event,player,detail
+    g,1,10:00,Herons,lineup,,Ada;Bea;Cam;Dee;Eve
+    g,1,10:00,Otters,lineup,,Max;Ned;Oli;Pat;Quin
+    g,1,9:00,Herons,made,Ada,2
+    g,1,8:50,Otters,timeout,,
+    g,,,Herons,final,,2
+    g,,,Otters,final,,0\n
+    """
+  with_tool(() => {
+    stderr = "lineups: line 5: there's no event called 'timeout'\n"
+    expect run_command("compare -", input: log) == CommandResult { exit_code: 1, stderr }
   })
 }
 

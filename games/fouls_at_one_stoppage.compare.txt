@@ -1,0 +1,32 @@
+RATINGS, in points per possession
+
+Herons: 3 points in 1 game
+Lineup                   Old pts  Old poss  Old rating  New pts  New poss  New rating  Change
+Ada; Bea; Cam; Dee; Fay        1      0.44       2.273        2         1       2.000  -0.273
+Ada; Bea; Cam; Fay; Gil        2      0.88       2.273        1         0           -       -
+unassigned                     0      0.00           -        0         0           -       -
+
+Otters: 2 points in 1 game
+Lineup                    Old pts  Old poss  Old rating  New pts  New poss  New rating  Change
+Max; Ned; Oli; Pat; Quin        2      1.00       2.000        2         1       2.000  +0.000
+unassigned                      0      0.00           -        0         0           -       -
+
+STRETCHES LEFT OUT OF THE NEW RATINGS: 0
+
+PLAYS RESPONSIBLE FOR THE CHANGES, new minus old: 2
+
+g, period 1, Herons
+  9:00 personal foul by Ned (line 6)
+  9:00 Ada makes free throw 1/2 (line 7)
+  9:00 Gil replaces Dee (line 8)
+  9:00 Ada makes free throw 2/2 (line 11)
+  Why: Free throws go to the lineup at the foul, not to the one that came on.
+  Why: The formula took each free throw for 0.44 of a possession.
+  +1 pts +0.56 poss  Ada; Bea; Cam; Dee; Fay
+  -1 pts -0.44 poss  Ada; Bea; Cam; Fay; Gil
+
+g, period 1, Herons
+  9:00 technical foul by Oli (line 9)
+  9:00 Bea makes free throw 1/1 (line 10)
+  Why: A technical free throw uses no possession.
+  +0 pts -0.44 poss  Ada; Bea; Cam; Fay; Gil
