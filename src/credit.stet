@@ -6,6 +6,7 @@ import ./fouls
 import ./games { Play, Side }
 import ./old_module { Estimate }
 import ./possessions { Passage }
+import ./rebounds
 
 // Counted possessions are whole, but the formula's aren't.
 pub type Possessions = Decimal(2)
@@ -160,7 +161,7 @@ pub fn count(plays: [Play]) -> Count {
 
   // Nobody is charged for getting the ball when there's no time left to use it.
   claim every at, play in plays {
-    if possessions.is_rebound_at_buzzer(play) { result.credits[at].tally.possessions == 0 }
+    if rebounds.is_rebound_at_buzzer(play) { result.credits[at].tally.possessions == 0 }
   }
 
   courts = court.follow(plays)

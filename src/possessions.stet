@@ -1,7 +1,9 @@
 // Divides a game into possessions, each of which is one team's turn with the ball.
 part specs/possessions
 
+import ./attempts { is_attempt, is_next_attempt, needs_ball }
 import ./games { GameTime, Play, Side }
+import ./rebounds { is_after_whistle, is_rebound_at_buzzer }
 
 // Plays that are counted together, by their positions. It's a possession, or else a single play
 // that's outside any, such as a substitution or a technical free throw.
@@ -81,137 +83,6 @@ fn grouped(began: [Size?]) -> List<Passage> {
   passages.values()
 }
 
-// Where a team's play leaves the ball.
-type Ball = held | loose | scored | lost
-
-// `flagrants` has the stoppages at which the possession has had a flagrant foul's free throw.
-fn ball_after(play: Play, flagrants: Set<GameTime>) -> Ball {
-  match play.action {
-    :shot(shot) => if shot.is_made { :scored } else { :loose }
-    // After a flagrant foul's free throws, the team keeps the ball, even if it then makes a
-    // personal foul's.
-    :free_throw(throw) if throw.foul is :personal and throw.attempt == throw.attempts => {
-      if not throw.is_made { :loose } else if flagrants.has(play.time) { :held } else { :scored }
-    }
-    :turnover => :lost
-    else => :held
-  }
-}
-
-type Role = begins | continues | outside
-
-// `latest` is the last play that was part of a possession, and `next` is the next attempt.
-// `flagrants` is for the possession that `latest` is in.
-fn role(
-  plays: [Play],
-  at: Size,
-  latest: Size?,
-  next: Size?,
-  is_dead_ball: Bool,
-  flagrants: Set<GameTime>,
-) -> Role {
-  play = plays[at]
-  var ball = Ball.lost, is_ours = false, is_same_stoppage = false
-  if latest is some(last) and plays[last].time.period == play.time.period {
-    ball = ball_after(plays[last], flagrants)
-    is_ours = plays[last].side == play.side
-    is_same_stoppage = plays[last].time == play.time
-  }
-
-  has_ball = is_ours and ball is :held | :loose
-  match play.action {
-    :shot(_) | :turnover => if has_ball { :continues } else { :begins }
-    :free_throw(throw) => {
-      if throw.foul is :technical { return :outside }
-      is_bonus = is_ours and ball is :scored and is_same_stoppage
-      if has_ball or is_bonus { :continues } else { :begins }
-    }
-    :rebound => {
-      // Scorers log a rebound for every miss, even between free throws or after the buzzer.
-      if ball is not :loose or is_rebound_of_technical(plays, at) { return :outside }
-      if is_after_buzzer(plays, at, next) { return :outside }
-      if is_ours { return :continues }
-      if is_dead_ball or is_between_trips(plays, latest, next) { :outside } else { :begins }
-    }
-    :lineup(_) | :substitution(_, _) | :foul(_) => :outside
-  }
-}
-
-// Scorers give a missed technical's rebound to the shooter's team, whoever really gets the ball.
-fn is_rebound_of_technical(plays: [Play], at: Size) -> Bool {
-  previous = plays[..at].last_where(play => not (play.changes_players() or play.action is :foul(_)))
-    else return false
-  :free_throw(throw) = previous.action else return false
-  throw.foul is :technical and not throw.is_made and plays[at].side == previous.side
-}
-
-// A team's last free throw is followed by more of its own, before the clock has moved.
-fn is_between_trips(plays: [Play], latest: Size?, next: Size?) -> Bool {
-  before = plays[latest else return false]
-  after = plays[next else return false]
-  before.action is :free_throw(_)
-    and after.action is :free_throw(_)
-    and before.side == after.side
-    and before.time == after.time
-}
-
-// A clock can show 0:00 with a moment left, but then the team's next attempt shows it.
-fn is_after_buzzer(plays: [Play], at: Size, next: Size?) -> Bool {
-  rebound = plays[at]
-  if rebound.time.tenths_left > 0 { return false }
-  attempt = plays[next else return true]
-  attempt.side != rebound.side or attempt.time.period != rebound.time.period
-}
-
-// For each play, returns the position of the first attempt after it, by either team.
-fn next_attempts(plays: [Play]) -> List<Size?> {
-  claim result.size == plays.size
-  claim every at in 0..plays.size { is_next_attempt(plays, at, result[at]) }
-
-  var found = List<Size?>.filled(plays.size, none), next: Size? = none
-  for at in reverse 0..plays.size {
-    invariant is_next_attempt(plays, at - 1, next)
-
-    found[at] = next
-    match plays[at].action {
-      :shot(_) | :turnover => next = at
-      :free_throw(throw) if throw.foul is not :technical => next = at
-      else => {}
-    }
-  }
-
-  found
-}
-
-// For each play, returns whether its team has fouled at that stoppage, and the other team's free
-// throw is the next attempt there.
-fn dead_balls(plays: [Play], attempts: [Size?]) -> List<Bool> {
-  proved require attempts.size == plays.size
-  proved require every at in 0..plays.size { is_next_attempt(plays, at, attempts[at]) }
-  claim result.size == plays.size
-  claim every at in 0..plays.size { result[at] == is_after_whistle(plays, at) }
-
-  var found = List<Bool>(), fouls = Set<(Side, GameTime)>()
-  for at, play in plays {
-    invariant found.size == at
-    invariant every done in 0..at { found[done] == is_after_whistle(plays, done) }
-    invariant every side: Side {
-      every time: GameTime {
-        fouls.has((side, time)) == any foul in 0..at { stops_play(plays[foul], side, time) }
-      }
-    }
-
-    is_opponent_at_line = attempts[at] is some(next)
-      and plays[next].action is :free_throw(_)
-      and plays[next].side != play.side
-      and plays[next].time == play.time
-    found.push(is_opponent_at_line and fouls.has((play.side, play.time)))
-    if play.action is :foul(:personal | :flagrant) { fouls.add((play.side, play.time)) }
-  }
-
-  found
-}
-
 // For each play, returns the position at which its possession began, or none if it's outside any.
 fn starts(plays: [Play]) -> List<Size?> {
   claim result.size == plays.size
@@ -256,11 +127,10 @@ fn starts(plays: [Play]) -> List<Size?> {
     }
   }
 
-  attempts = next_attempts(plays)
-  is_dead_ball = dead_balls(plays, attempts)
+  is_counted_rebound = rebounds.find_counted(plays)
   var found = List<Size?>(), start: Size = 0, latest: Size? = none
   var flagrants = Set<GameTime>()
-  for at in 0..plays.size {
+  for at, play in plays {
     // Each play so far has its answer.
     invariant found.size == at
 
@@ -276,6 +146,10 @@ fn starts(plays: [Play]) -> List<Size?> {
       } else {
         not needs_ball(plays[done])
       }
+    }
+
+    invariant every done in 0..at {
+      (found[done] is not none) == (needs_ball(plays[done]) or is_counted_rebound[done])
     }
 
     invariant every time: GameTime {
@@ -300,38 +174,63 @@ fn starts(plays: [Play]) -> List<Size?> {
     }
 
     invariant every from in 0..at {
-      if found[from] is some(began)
-          and attempts[from] is some(next)
-          and must_go_on(plays, began, from, next) {
-        if next < at {
-          found[from] == found[next]
-        } else {
-          found[from] == start and latest is some(last) and must_go_on(plays, start, last, next)
+      every next in from + 1..plays.size {
+        if found[from] is some(began) and must_go_on(plays, began, from, next) {
+          if next < at {
+            found[from] == found[next]
+          } else {
+            found[from] == start and latest is some(last) and must_go_on(plays, start, last, next)
+          }
         }
       }
     }
 
-    part = role(plays, at, latest, attempts[at], is_dead_ball[at], flagrants)
+    if not (is_attempt(play) or is_counted_rebound[at]) {
+      found.push(none)
+      continue
+    }
 
-    // Without this step, the proof of the invariants takes four times as long.
-    prove if part is :continues { latest is some(last) and can_go_on(plays, start, last, at) }
-
-    if part is :begins {
+    if not (latest is some(last) and goes_on(plays[last], play, flagrants)) {
       start = at
       flagrants.clear()
     }
 
-    if plays[at].action is :free_throw(throw) and throw.foul is :flagrant {
-      flagrants.add(plays[at].time)
-    }
-
-    if part is :outside {
-      found.push(none)
-    } else {
-      found.push(start)
-      latest = at
-    }
+    if play.action is :free_throw(throw) and throw.foul is :flagrant { flagrants.add(play.time) }
+    found.push(start)
+    latest = at
   }
 
   found
+}
+
+// Returns whether `next` is in the same possession as `last`. Each is an attempt or a rebound that
+// counts, and there's no other between them.
+fn goes_on(last: Play, next: Play, flagrants: Set<GameTime>) -> Bool {
+  if next.side != last.side or next.time.period != last.time.period { return false }
+  match ball_after(last, flagrants) {
+    :kept => true
+    :scored => next.action is :free_throw(_) and next.time == last.time
+    :lost => false
+  }
+}
+
+// Where a team's play leaves the ball. After a miss it's kept, until the other team has a play.
+type Ball = kept | scored | lost
+
+fn ball_after(play: Play, flagrants: Set<GameTime>) -> Ball {
+  match play.action {
+    :shot(shot) if shot.is_made => :scored
+    // After a flagrant foul's free throws, the team keeps the ball, even if it then makes a
+    // personal foul's.
+    :free_throw(throw)
+      if throw.is_made
+        and throw.foul is :personal
+        and throw.attempt == throw.attempts => if flagrants.has(play.time) {
+          :kept
+        } else {
+          :scored
+        }
+    :turnover => :lost
+    else => :kept
+  }
 }

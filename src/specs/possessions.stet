@@ -76,12 +76,6 @@ spec fn must_go_on(plays: [Play], start: Int, from: Int, next: Size) -> Bool {
   }
 }
 
-spec fn is_next_attempt(plays: [Play], at: Int, next: Size?) -> Bool {
-  end = next else plays.size
-  (next is none or (at < end < plays.size and needs_ball(plays[end])))
-    and every between in 0..end { between <= at or not needs_ball(plays[between]) }
-}
-
 // The possession that began at `start` has had a flagrant foul's free throw at this play's
 // stoppage.
 spec fn has_had_flagrant(plays: [Play], start: Int, at: Int) -> Bool {
@@ -109,19 +103,6 @@ spec fn same_side_and_period(a: Play, b: Play) -> Bool {
   a.side == b.side and a.time.period == b.time.period
 }
 
-// True of an attempt, which is a shot, a turnover or a free throw that isn't a technical's.
-spec fn needs_ball(play: Play) -> Bool {
-  match play.action {
-    :shot(_) | :turnover => true
-    :free_throw(throw) => throw.foul is not :technical
-    else => false
-  }
-}
-
-pub spec fn is_rebound_at_buzzer(play: Play) -> Bool {
-  play.action is :rebound and play.time.tenths_left == 0
-}
-
 spec fn is_miss(play: Play) -> Bool {
   match play.action {
     :shot(shot) => not shot.is_made
@@ -136,24 +117,6 @@ spec fn leaves_ball_with(side: Side, plays: [Play], at: Int) -> Bool {
   play = plays.get(at) else return false
   not needs_ball(play)
     and (play.action is not :rebound or play.side == side or is_after_whistle(plays, at))
-}
-
-// The play comes between its team's personal or flagrant foul and the other team's free throw, all
-// at one stoppage, when nobody can win the ball.
-spec fn is_after_whistle(plays: [Play], at: Int) -> Bool {
-  opaque
-  play = plays.get(at) else return false
-  has_fouled = any foul in 0..at { stops_play(plays[foul], play.side, play.time) }
-  has_fouled and any next in at + 1..plays.size {
-    is_next_attempt(plays, at, next)
-      and plays[next].action is :free_throw(_)
-      and plays[next].side != play.side
-      and plays[next].time == play.time
-  }
-}
-
-spec fn stops_play(play: Play, side: Side, time: GameTime) -> Bool {
-  play.action is :foul(:personal | :flagrant) and play.side == side and play.time == time
 }
 
 // The play at `at` is by the team that missed at `miss`, and nothing between them took the ball.
