@@ -44,6 +44,9 @@ pub spec fn Game.has_rising_lines(self) -> Bool {
   }
 }
 
+// The ball is live only after this free throw, which is the last for a personal foul.
+pub fn FreeThrow.is_last_personal(self) -> Bool { @foul is :personal and @attempt == @attempts }
+
 pub fn Play.points(self) -> Points {
   match @action {
     :shot(shot) if shot.is_made => shot.value

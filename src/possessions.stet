@@ -1,5 +1,5 @@
 // Divides a game into possessions, each of which is one team's turn with the ball.
-part specs/possessions
+part specs/possessions, proofs/possessions
 
 import ./attempts { is_attempt, is_next_attempt, needs_ball }
 import ./games { GameTime, Play, Side }
@@ -60,21 +60,7 @@ fn grouped(began: [Size?]) -> List<Passage> {
 
   var passages = Map<Size, Passage>()
   for at, start in began {
-    invariant every done in 0..at { passages.has(began[done] else done) }
-    invariant every _, passage in passages { is_ascending_below(passage.positions, at) }
-    invariant every _, passage in passages {
-      passage.is_possession == (began[passage.positions[0]] is not none)
-    }
-
-    invariant every key, passage in passages {
-      every done in passage.positions { (began[done] else done) == key }
-    }
-
-    invariant every key, passage in passages {
-      every done in 0..at {
-        if (began[done] else done) == key { passage.positions.has(done) }
-      }
-    }
+    invariant are_grouped_until(passages, began, at)
 
     empty = Passage { positions: [], is_possession: start is not none }
     passages.get_or_insert(start else at, empty).positions.push(at)
@@ -86,104 +72,24 @@ fn grouped(began: [Size?]) -> List<Passage> {
 // For each play, returns the position at which its possession began, or none if it's outside any.
 fn starts(plays: [Play]) -> List<Size?> {
   claim result.size == plays.size
-  claim every at in 0..plays.size {
-    plays[at].action is :rebound or (result[at] is not none) == needs_ball(plays[at])
-  }
-
-  // A possession is one team's, within one period.
-  claim every at in 0..plays.size {
-    if result[at] is some(start) {
-      start <= at and result[start] == start and same_side_and_period(plays[start], plays[at])
-    }
-  }
-
-  // An offensive rebound continues the possession of the miss, and so does the play that follows.
-  // No other possession comes between them.
-  claim every at in 0..plays.size {
-    every miss in 0..at {
-      if follows_own_miss(plays, miss, at) or is_open_miss(plays, miss, at + 1) {
-        result[at] is none or result[at] == result[miss]
-      }
-    }
-  }
-
-  claim every at in 0..plays.size {
-    every from in 0..at {
-      if result[at] is some(start) and result[from] == start { can_go_on(plays, start, from, at) }
-    }
-  }
-
-  claim every next in 0..plays.size {
-    every from in 0..next {
-      if result[from] is some(start) and must_go_on(plays, start, from, next) {
-        result[next] == start
-      }
-    }
-  }
-
-  claim every at in 0..plays.size {
-    if result[at] is some(start) and is_rebound_at_buzzer(plays[at]) {
-      any next in at + 1..plays.size { must_go_on(plays, start, at, next) }
-    }
-  }
+  claim have_fitting_plays(plays, result)
+  claim keep_second_chances(plays, result)
+  claim end_when_they_must(plays, result)
+  claim go_on_when_they_must(plays, result)
+  claim outlast_buzzer_rebounds(plays, result)
 
   is_counted_rebound = rebounds.find_counted(plays)
-  var found = List<Size?>(), start: Size = 0, latest: Size? = none
-  var flagrants = Set<GameTime>()
+
+  // The open possession runs from `start` to `latest`, and `flagrants` has the stoppages at which
+  // it has had a flagrant foul's free throw. In a log only the current one matters, as the clock
+  // never goes back. Keeping them all lets the claims hold without trusting the reader for that
+  // order.
+  var found = List<Size?>(), start: Size = 0, latest: Size? = none, flagrants = Set<GameTime>()
   for at, play in plays {
-    // Each play so far has its answer.
-    invariant found.size == at
-
-    // The open possession runs from `start` to `latest`.
-    invariant if latest is some(last) {
-      start <= last < at and same_side_and_period(plays[start], plays[last])
-    }
-
-    invariant if latest is some(last) { found[start] == start and found[last] == start }
-    invariant every done in 0..at {
-      if found[done] is some(began) {
-        latest is some(last) and done <= last and began <= done and (done < start or began == start)
-      } else {
-        not needs_ball(plays[done])
-      }
-    }
-
-    invariant every done in 0..at {
-      (found[done] is not none) == (needs_ball(plays[done]) or is_counted_rebound[done])
-    }
-
-    invariant every time: GameTime {
-      flagrants.has(time) == any done in start..at { is_flagrant_throw(plays[done], time) }
-    }
-
-    // Nothing earlier in the open possession should have ended it.
-    invariant if latest is some(last) {
-      every from in 0..last {
-        if found[from] == start { can_go_on(plays, start, from, last) }
-      }
-    }
-
-    // A miss whose team still has the ball is in the open possession.
-    invariant every miss in 0..at {
-      if is_open_miss(plays, miss, at) {
-        found[miss] == start
-          and latest is some(last)
-          and same_side_and_period(plays[miss], plays[last])
-          and (last == miss or plays[last].action is :rebound)
-      }
-    }
-
-    invariant every from in 0..at {
-      every next in from + 1..plays.size {
-        if found[from] is some(began) and must_go_on(plays, began, from, next) {
-          if next < at {
-            found[from] == found[next]
-          } else {
-            found[from] == start and latest is some(last) and must_go_on(plays, start, last, next)
-          }
-        }
-      }
-    }
+    invariant found.size == at and has_ball_plays(plays, found, is_counted_rebound)
+    invariant is_open(plays, found, start, latest) and has_flagrants(flagrants, plays, start, at)
+    invariant has_all_that_go_on(plays, found, start, latest)
+    invariant keep_second_chances(plays, found) and end_when_they_must(plays, found)
 
     if not (is_attempt(play) or is_counted_rebound[at]) {
       found.push(none)
@@ -209,6 +115,7 @@ fn goes_on(last: Play, next: Play, flagrants: Set<GameTime>) -> Bool {
   if next.side != last.side or next.time.period != last.time.period { return false }
   match ball_after(last, flagrants) {
     :kept => true
+    // It can still have a bonus, or another trip to the line.
     :scored => next.action is :free_throw(_) and next.time == last.time
     :lost => false
   }
@@ -220,16 +127,11 @@ type Ball = kept | scored | lost
 fn ball_after(play: Play, flagrants: Set<GameTime>) -> Ball {
   match play.action {
     :shot(shot) if shot.is_made => :scored
-    // After a flagrant foul's free throws, the team keeps the ball, even if it then makes a
-    // personal foul's.
-    :free_throw(throw)
-      if throw.is_made
-        and throw.foul is :personal
-        and throw.attempt == throw.attempts => if flagrants.has(play.time) {
-          :kept
-        } else {
-          :scored
-        }
+    :free_throw(throw) if throw.is_made and throw.is_last_personal() => {
+      // After a flagrant foul's free throws, the team keeps the ball, even if it then makes a
+      // personal foul's.
+      if flagrants.has(play.time) { :kept } else { :scored }
+    }
     :turnover => :lost
     else => :kept
   }

@@ -10,6 +10,8 @@ pub fn find_counted(plays: [Play]) -> List<Bool> {
   claim result.size == plays.size and marks_live_rebounds(plays, result)
 
   next_attempts = attempts.next_attempts(plays)
+
+  // `loose_miss` is the latest attempt, if it can be rebounded and no rebound has counted since.
   var counted = List<Bool>(), loose_miss: Size? = none, fouls = Set<(Side, GameTime)>()
   for at, play in plays {
     invariant counted.size == at and marks_live_rebounds(plays, counted)
@@ -40,8 +42,7 @@ pub fn find_counted(plays: [Play]) -> List<Bool> {
 fn leaves_ball_loose(play: Play) -> Bool {
   match play.action {
     :shot(shot) => not shot.is_made
-    :free_throw(throw) =>
-      not throw.is_made and throw.foul is :personal and throw.attempt == throw.attempts
+    :free_throw(throw) => not throw.is_made and throw.is_last_personal()
     else => false
   }
 }
