@@ -1,14 +1,14 @@
 // Puts games through the old and the new rules, and collects what the report needs.
 import ./changes { Change }
+import ./compare_record { CompareRecord }
 import ./court
 import ./credit
 import ./games { Game, Side, Team }
 import ./old_module { Estimate, GameLog }
-import ./ratings { TeamRecord }
 import ./stretches { Stretch }
 
 pub data Comparison {
-  teams: Map<Text, TeamRecord> = Map(),
+  teams: Map<Text, CompareRecord> = Map(),
   stretches: List<Stretch> = [],
   changes: List<Change> = [],
 }
@@ -27,7 +27,9 @@ pub fn of_log(log: GameLog) -> Comparison {
   compared
 }
 
-spec fn Comparison.record(self, team: Text) -> TeamRecord { @teams.get(team) else TeamRecord.new() }
+spec fn Comparison.record(self, team: Text) -> CompareRecord {
+  @teams.get(team) else CompareRecord.new()
+}
 
 fn Comparison.add_game(edit self, game: Game, estimates: [Estimate]) {
   claim succeeds == every side: Side { game.points_scored(side) == game.team(side).final_score }
@@ -70,9 +72,9 @@ fn Comparison.add_game(edit self, game: Game, estimates: [Estimate]) {
 
   count = credit.count(game.plays)
   estimated = credit.from_estimates(game.plays, estimates)
-  edit first = @teams.get_or_insert(game.first.name, TeamRecord.new())
+  edit first = @teams.get_or_insert(game.first.name, CompareRecord.new())
   first.add_game(game, :first, count.credits, estimated)
-  edit second = @teams.get_or_insert(game.second.name, TeamRecord.new())
+  edit second = @teams.get_or_insert(game.second.name, CompareRecord.new())
   second.add_game(game, :second, count.credits, estimated)
 
   @stretches.append(stretches.find(game, count))

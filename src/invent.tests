@@ -1,6 +1,6 @@
 import ./credit { Possessions, Tally }
 import ./helpers { compared, net_rated }
-import ./totals { Totals }
+import ./net_record { Totals }
 
 // A team and its sorted players, with no players for what's unassigned.
 type Row = (Text, List<Text>)

@@ -6,12 +6,12 @@
 import cli
 import io
 import system
+import ./compare_report
 import ./comparison { WrongScore }
 import ./invent
 import ./net_ratings
 import ./net_report
 import ./old_module { GameLog, InvalidLog }
-import ./report
 
 // Rates basketball lineups by points per possession.
 type Command =
@@ -60,7 +60,7 @@ fn read_log(file: cli.FileOrDash) -> GameLog {
 
 fn compare(file: cli.FileOrDash, options: Compare) {
   min_poss = options.min_poss?.possessions else 0
-  text = report.render(comparison.of_log(read_log(file)), min_poss)
+  text = compare_report.render(comparison.of_log(read_log(file)), min_poss)
   io.with_stdout(add => add(text))
 }
 

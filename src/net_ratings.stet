@@ -4,9 +4,9 @@ import ./court
 import ./credit
 import ./defense
 import ./games { Game, Side }
+import ./net_record { NetRecord }
 import ./old_module { GameLog }
 import ./stretches { Stretch }
-import ./totals { NetRecord }
 
 pub data NetRatings { teams: Map<Text, NetRecord> = Map(), stretches: List<Stretch> = [] }
 

@@ -1,7 +1,7 @@
 // Adds up a team's lineups by player.
 import ./court { Lineup }
+import ./net_record { Column, NetRecord, Totals }
 import ./ratings { Rating }
-import ./totals { Column, NetRecord, Totals }
 
 // `on` is the sum of the team's lineups that include her, and `off` is the sum of its others.
 // Unassigned play is in neither.

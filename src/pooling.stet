@@ -3,7 +3,7 @@ import ./changes { Change }
 import ./comparison { Comparison }
 import ./court { Lineup }
 import ./credit { Measure, Possessions }
-import ./ratings { Ledger }
+import ./ledger { Ledger }
 
 pub const row_name = "others"
 

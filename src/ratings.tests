@@ -1,5 +1,3 @@
-import ./helpers { compared, initials, log_of, starters }
-
 expect rating(Tally { points: 2, possessions: 0.88 }) == 2.273
 expect rating(Tally { points: 0, possessions: 1 }) == 0
 expect rating(Tally { points: 1, possessions: 0 }) is none
@@ -9,21 +7,4 @@ test "an exact half rounds to the even thousandth" {
   expect rating(Tally { points: 17, possessions: 16 }) == 1.062
   expect rating(Tally { points: 19, possessions: 16 }) == 1.188
   expect rating(Tally { points: 11, possessions: 7.04 }) == 1.562
-}
-
-test "a lineup's games add up, whichever team the log names first" {
-  opener = log_of(starters + ["1,9:00,A,made,a,2"], 2, 0)
-  rematch = """
-    h,1,9:00,B,lineup,,v;w;x;y;z
-    h,1,8:30,A,made,a,2
-    h,1,8:30,A,lineup,,e;d;c;b;a
-    h,1,8:00,A,made,a,3
-    h,,,B,final,,0
-    h,,,A,final,,5
-    """
-  team = compared(opener + rematch).teams["A"]
-  expect team.games == 2 and team.score == 7
-  expect team.counted.lineups.map((lineup, tally) => "{initials(lineup)} {tally.points}")
-    == ["abcde 5"]
-  expect team.counted.unassigned == Tally { points: 2, possessions: 1 }
 }

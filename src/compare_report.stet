@@ -2,12 +2,13 @@
 import printf
 import unicode
 import ./changes { Change }
+import ./compare_record { CompareRecord }
 import ./comparison { Comparison }
 import ./court { Lineup }
 import ./credit { Tally }
 import ./games { GameTime, Play }
 import ./pooling
-import ./ratings { Rating, TeamRecord }
+import ./ratings { Rating }
 import ./stretches { Problem, Stretch }
 
 pub fn render(compared: Comparison, min_poss: Size = 0) -> Text {
@@ -64,7 +65,7 @@ const rating_columns: List<Text> = [
   "Lineup", "Old pts", "Old poss", "Old rating", "New pts", "New poss", "New rating", "Change",
 ]
 
-fn ratings_table(team: TeamRecord, min_poss: Size) -> Text {
+fn ratings_table(team: CompareRecord, min_poss: Size) -> Text {
   var lineups = Set.of(team.counted.lineups.keys() + team.estimated.lineups.keys()).keys()
   lineups.retain(
     lineup => team.counted.tally(lineup) != Tally {} or team.estimated.tally(lineup) != Tally {}

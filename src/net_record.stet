@@ -1,10 +1,11 @@
-// Adds up each team's offense, defense and time, by lineup, over any number of games.
+// What `net` adds up for each team: its offense, defense and time, by lineup.
 import ./court { Lineup }
 import ./credit { Count, Credit, Measure, Tally, credits_all_points }
 import ./defense
 import ./games { Game, Side }
+import ./ledger { Ledger }
 import ./minutes { Timesheet }
-import ./ratings { Ledger, Rating }
+import ./ratings { Rating }
 
 // What was done in some time on court. `defense` has the opponents' points and possessions.
 pub data Totals { tenths: Int = 0, offense: Tally = Tally {}, defense: Tally = Tally {} }
