@@ -1,64 +1,43 @@
 // Writes a comparison out for an analyst to read.
-import printf
 import unicode
 import ./changes { Change }
 import ./compare_record { CompareRecord }
 import ./comparison { Comparison }
 import ./court { Lineup }
 import ./credit { Tally }
-import ./games { GameTime, Play }
+import ./games { Play }
 import ./pooling
-import ./ratings { Rating }
-import ./stretches { Problem, Stretch }
+import ./ratings
+import ./report_text {
+  clock, difference_text, line, lineup_name, rating_text, signed, stretch_text,
+}
 
 pub fn render(compared: Comparison, min_poss: Size = 0) -> Text {
   claim every stretch in compared.stretches { result.contains(stretch_text(stretch)) }
   claim every change in compared.changes {
-    if pooling.is_listed(change, compared, min_poss) { result.contains(change_text(change)) }
+    if comparison.is_listed(change, compared, min_poss) { result.contains(change_text(change)) }
   }
 
   var out = "RATINGS, in points per possession\n"
   for name, team in compared.teams {
-    out.add("\n" + line(team_heading(name, team.score, team.games)))
+    out.add("\n" + line(report_text.team_heading(name, team.score, team.games)))
     out.add(ratings_table(team, min_poss))
   }
 
-  add_stretches(edit out, compared.stretches)
+  report_text.add_stretches(edit out, compared.stretches)
 
-  listed = compared.changes.count(change => pooling.is_listed(change, compared, min_poss))
+  listed = compared.changes.count(change => comparison.is_listed(change, compared, min_poss))
   out.add("\nPLAYS RESPONSIBLE FOR THE CHANGES, new minus old: {listed}\n")
   for at, change in compared.changes {
     invariant every done in 0..at {
       earlier = compared.changes[done]
-      if pooling.is_listed(earlier, compared, min_poss) { out.contains(change_text(earlier)) }
+      if comparison.is_listed(earlier, compared, min_poss) { out.contains(change_text(earlier)) }
     }
 
-    if pooling.is_listed(change, compared, min_poss) { out.add("\n" + change_text(change)) }
+    if comparison.is_listed(change, compared, min_poss) { out.add("\n" + change_text(change)) }
   }
 
   out
-}
-
-pub fn team_heading(name: Str, score: Int, games: Int) -> Text {
-  "{name}: {score.with_noun("point", "points")} in {games.with_noun("game", "games")}"
-}
-
-pub fn add_stretches(edit out: Text, left_out: [Stretch]) {
-  claim every stretch in left_out { out.contains(stretch_text(stretch)) }
-
-  out.add("\nSTRETCHES LEFT OUT OF THE NEW RATINGS: {left_out.size}\n")
-  for stretch in left_out { out.add("\n" + stretch_text(stretch)) }
-}
-
-// Names come from the log, so they're made safe for a terminal.
-pub fn line(text: Str) -> Text { printf.replace_control_chars(text) + "\n" }
-
-pub fn lineup_name(lineup: Lineup?) -> Text {
-  if lineup is some(five) { five.players.join("; ") } else { "unassigned" }
-}
-
-pub fn signed(number: Str) -> Text {
-  if number.starts_with("-") { number } else { "+{number}" }
 }
 
 const rating_columns: List<Text> = [
@@ -106,53 +85,6 @@ fn ratings_row(name: Str, estimated: Tally, counted: Tally, is_rated: Bool = tru
   ]
 }
 
-pub fn rating_text(rating: Rating?) -> Text {
-  if rating is some(known) { "{known}" } else { "-" }
-}
-
-pub fn difference_text(difference: Rating?) -> Text {
-  if difference is some(known) { signed("{known}") } else { "-" }
-}
-
-pub fn stretch_text(stretch: Stretch) -> Text {
-  until: Text = if stretch.until is some(play) { place(play) } else { "the end of the game" }
-  var out = line("{stretch.game}, from {place(stretch.from)} to {until}")
-  for part in stretch.teams {
-    for problem in part.problems { out.add(line("  {part.team}: {problem_text(problem)}")) }
-  }
-
-  points = stretch.teams.map(part => "{part.team} {part.points}").join(", ")
-  out + line("  Unassigned points: {points}")
-}
-
-fn problem_text(problem: Problem) -> Text {
-  match problem {
-    :no_lineup => "no lineup has been given"
-    :wrong_count(count) => "{count.with_noun("player", "players")} on court"
-    :unknown_player => "a player on court is unknown"
-    :repeated_player => "a player is listed twice"
-    :impossible_substitution(at) => "the substitution on line {at} doesn't fit who was on court"
-    :outsider(at, player) => "the play on line {at} names {player}, who isn't on court"
-  }
-}
-
-fn player_name(player: Text?) -> Text { player else "?" }
-
-fn player_names(players: [Text?]) -> Text { players.map(player => player_name(player)).join("; ") }
-
-fn place(play: Play) -> Text {
-  "period {play.time.period} at {clock(play.time)} (line {play.line})"
-}
-
-fn clock(time: GameTime) -> Text { time_text(time.tenths_left) }
-
-pub fn time_text(total_tenths: Int) -> Text {
-  seconds = total_tenths / 10
-  tenths = total_tenths % 10
-  whole = "{seconds / 60}:{(seconds % 60).zero_pad(2)}"
-  if tenths == 0 { whole } else { "{whole}.{tenths}" }
-}
-
 fn change_text(change: Change) -> Text {
   var out = line("{change.game}, period {change.plays[0].time.period}, {change.team}")
   for play in change.plays {
@@ -183,6 +115,10 @@ fn play_text(play: Play) -> Text {
       "{kind.name} foul by {if play.player.is_empty() { "the other team" } else { who }}"
   }
 }
+
+fn player_name(player: Text?) -> Text { player else "?" }
+
+fn player_names(players: [Text?]) -> Text { players.map(player => player_name(player)).join("; ") }
 
 fn outcome(is_made: Bool) -> Text {
   if is_made { "makes" } else { "misses" }

@@ -1,8 +1,5 @@
 import ./helpers { compared, log_of, starters }
 
-expect clock(GameTime { period: 1, tenths_left: 7200 }) == "12:00"
-expect clock(GameTime { period: 1, tenths_left: 35 }) == "0:03.5"
-
 test "a stretch says what's wrong with each side, once" {
   rows: List<Str> = [
     "1,9:00,A,lineup,,a;?", "1,8:00,A,made,a,3", "1,7:00,A,sub,a,b", "1,6:00,A,lineup,,a;a;b;c;d",

@@ -1,24 +1,18 @@
 // Puts games through the old and the new rules, and collects what the report needs.
 import ./changes { Change }
 import ./compare_record { CompareRecord }
-import ./court
-import ./credit
-import ./games { Game, Side, Team }
+import ./court { Lineup }
+import ./credit { Measure }
+import ./games { Game, Side }
 import ./old_module { Estimate, GameLog }
+import ./pooling { has_too_few, is_pooled }
+import ./scores
 import ./stretches { Stretch }
 
 pub data Comparison {
   teams: Map<Text, CompareRecord> = Map(),
   stretches: List<Stretch> = [],
   changes: List<Change> = [],
-}
-
-// A team's plays don't add up to the final score in the log.
-pub data WrongScore { game: Text, team: Team, scored: Int }
-
-pub fn WrongScore.message(self) -> Text {
-  "game {@game}: the plays of {@team.name} add up to {@scored}, "
-    + "but its final score is {@team.final_score}"
 }
 
 pub fn of_log(log: GameLog) -> Comparison {
@@ -67,8 +61,7 @@ fn Comparison.add_game(edit self, game: Game, estimates: [Estimate]) {
     changes.explain_all(@changes[(old @changes).size..], game, counted, estimated)
   }
 
-  check_score(game, :first)
-  check_score(game, :second)
+  scores.check(game)
 
   count = credit.count(game.plays)
   estimated = credit.from_estimates(game.plays, estimates)
@@ -81,8 +74,32 @@ fn Comparison.add_game(edit self, game: Game, estimates: [Estimate]) {
   @changes.append(changes.find(game, count, estimated))
 }
 
-pub fn check_score(game: Game, side: Side) {
-  team = game.team(side)
-  scored = game.points_scored(side)
-  if scored != team.final_score { fail WrongScore { game: game.name, team, scored } }
+// With pooling, a change is left out if it touches only pooled lineups. If it also touches
+// another row, even `unassigned`, it's needed to explain that row's difference.
+pub fn is_listed(change: Change, compared: Comparison, min_poss: Size) -> Bool {
+  claim if min_poss == 0 { result }
+  claim if min_poss > 0 and compared.teams.get(change.team) is some(record) {
+    result == any lineup, _ in change.shifts { not has_too_few(lineup, record.counted, min_poss) }
+  }
+
+  if min_poss == 0 { return true }
+  team = compared.teams.get(change.team) else panic("each change's team has a record")
+  change.shifts.any((lineup, _) => not is_pooled(lineup, team.counted, min_poss))
+}
+
+// Leaving changes out takes nothing from the explanation of a row that's still printed.
+pub proof fn rows_stay_explained(
+  compared: Comparison,
+  min_poss: Size,
+  team: Text,
+  lineup: Lineup?,
+  measure: Measure,
+) {
+  require every change in compared.changes { compared.teams.has(change.team) }
+  require compared.teams.get(team) is some(record)
+    and not has_too_few(lineup, record.counted, min_poss)
+  claim compared.changes
+      .filter(change => is_listed(change, compared, min_poss))
+      .sum(change => change.shift_for(team, lineup, measure))
+    == compared.changes.sum(change => change.shift_for(team, lineup, measure))
 }

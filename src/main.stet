@@ -7,11 +7,12 @@ import cli
 import io
 import system
 import ./compare_report
-import ./comparison { WrongScore }
+import ./comparison
 import ./invent
 import ./net_ratings
 import ./net_report
 import ./old_module { GameLog, InvalidLog }
+import ./scores { WrongScore }
 
 // Rates basketball lineups by points per possession.
 type Command =

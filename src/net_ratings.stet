@@ -1,11 +1,11 @@
 // Puts games through the new rules alone, and collects what the net report needs.
-import ./comparison { check_score }
 import ./court
 import ./credit
 import ./defense
 import ./games { Game, Side }
 import ./net_record { NetRecord }
 import ./old_module { GameLog }
+import ./scores
 import ./stretches { Stretch }
 
 pub data NetRatings { teams: Map<Text, NetRecord> = Map(), stretches: List<Stretch> = [] }
@@ -44,8 +44,7 @@ fn NetRatings.add_game(edit self, game: Game) {
     stretches.are_reported(game, court.follow(game.plays), @stretches[(old @stretches).size..])
   }
 
-  check_score(game, :first)
-  check_score(game, :second)
+  scores.check(game)
 
   count = credit.count(game.plays)
   charges = defense.charges(count)

@@ -1,23 +1,23 @@
 // Writes net ratings out for an analyst to read.
 import unicode { Align }
-import ./compare_report { difference_text, line, lineup_name, rating_text, signed }
 import ./net_ratings { NetRatings }
 import ./net_record { NetRecord, Totals }
 import ./players
 import ./pooling
 import ./ratings
+import ./report_text { difference_text, line, lineup_name, rating_text, signed }
 
 pub fn render(rated: NetRatings, by_player: Bool = false, min_poss: Size = 0) -> Text {
-  claim every stretch in rated.stretches { result.contains(compare_report.stretch_text(stretch)) }
+  claim every stretch in rated.stretches { result.contains(report_text.stretch_text(stretch)) }
 
   var out = "NET RATINGS, in points per possession\n"
   for name, team in rated.teams {
-    heading = compare_report.team_heading(name, team.score, team.games)
+    heading = report_text.team_heading(name, team.score, team.games)
     out.add("\n" + line("{heading}, {team.allowed.with_commas()} allowed"))
     out.add(table_text(if by_player { player_rows(team) } else { lineup_rows(team, min_poss) }))
   }
 
-  compare_report.add_stretches(edit out, rated.stretches)
+  report_text.add_stretches(edit out, rated.stretches)
   out
 }
 
@@ -63,7 +63,7 @@ fn unassigned_cells(team: NetRecord) -> List<Text> {
 fn cells(name: Str, row: Totals, is_rated: Bool = true) -> List<Text> {
   [
     name,
-    compare_report.time_text(row.tenths),
+    report_text.time_text(row.tenths),
     "{row.offense.points}",
     row.offense.possessions.text().without_trailing_zeros(),
     rating_text(if is_rated { ratings.rating(row.offense) } else { none }),

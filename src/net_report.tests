@@ -21,8 +21,6 @@ test "a heading's numbers have commas, and a table's don't" {
     == "abcde 12:00 2000 1000 2.000 3000 1000 3.000 -1.000 -1000"
 }
 
-expect compare_report.time_text(1_797_890) == "2996:29"
-
 test "one point is singular" {
   log = log_of(["1,9:00,A,ft_made,a,1/1"], 1)
   expect render(net_rated(log)).lines().filter(row => row.ends_with(" allowed"))

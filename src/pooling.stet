@@ -1,20 +1,18 @@
-// Decides what gives way in a report when the lineups that hardly played are pooled.
-import ./changes { Change }
-import ./comparison { Comparison }
+// Decides which lineups hardly played, and so are pooled in a report's tables.
 import ./court { Lineup }
-import ./credit { Measure, Possessions }
+import ./credit { Possessions }
 import ./ledger { Ledger }
 
 pub const row_name = "others"
 
 // A lineup is pooled if it has fewer than `min_poss` possessions, and 0 pools nothing.
-spec fn has_too_few(lineup: Lineup?, counted: Ledger, min_poss: Int) -> Bool {
+pub spec fn has_too_few(lineup: Lineup?, counted: Ledger, min_poss: Int) -> Bool {
   lineup is not none and min_poss != 0 and counted.row(lineup).amount(:possessions) / 100 < min_poss
 }
 
 // `counted` has the team's own possessions, by the new rules, over the whole log. What's
 // unassigned is never pooled.
-fn is_pooled(lineup: Lineup?, counted: Ledger, min_poss: Size) -> Bool {
+pub fn is_pooled(lineup: Lineup?, counted: Ledger, min_poss: Size) -> Bool {
   claim result == has_too_few(lineup, counted, min_poss)
 
   five = lineup else return false
@@ -33,34 +31,4 @@ pub fn take_pooled(edit listed: List<Lineup>, counted: Ledger, min_poss: Size) -
   pooled = listed.filter(lineup => is_pooled(lineup, counted, min_poss))
   listed.retain(lineup => not is_pooled(lineup, counted, min_poss))
   pooled
-}
-
-// A change is left out if it touches only pooled lineups. If it also touches another row, even
-// `unassigned`, it's needed to explain that row's difference.
-pub fn is_listed(change: Change, compared: Comparison, min_poss: Size) -> Bool {
-  claim if min_poss == 0 { result }
-  claim if min_poss > 0 and compared.teams.get(change.team) is some(record) {
-    result == any lineup, _ in change.shifts { not has_too_few(lineup, record.counted, min_poss) }
-  }
-
-  if min_poss == 0 { return true }
-  team = compared.teams.get(change.team) else panic("each change's team has a record")
-  change.shifts.any((lineup, _) => not is_pooled(lineup, team.counted, min_poss))
-}
-
-// Leaving changes out takes nothing from the explanation of a row that's still printed.
-pub proof fn rows_stay_explained(
-  compared: Comparison,
-  min_poss: Size,
-  team: Text,
-  lineup: Lineup?,
-  measure: Measure,
-) {
-  require every change in compared.changes { compared.teams.has(change.team) }
-  require compared.teams.get(team) is some(record)
-    and not has_too_few(lineup, record.counted, min_poss)
-  claim compared.changes
-      .filter(change => is_listed(change, compared, min_poss))
-      .sum(change => change.shift_for(team, lineup, measure))
-    == compared.changes.sum(change => change.shift_for(team, lineup, measure))
 }
