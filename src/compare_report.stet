@@ -1,5 +1,4 @@
 // Writes a comparison out for an analyst to read.
-import unicode
 import ./changes { Change }
 import ./compare_record { CompareRecord }
 import ./comparison { Comparison }
@@ -8,9 +7,8 @@ import ./credit { Tally }
 import ./games { Play }
 import ./pooling
 import ./ratings
-import ./report_text {
-  clock, difference_text, line, lineup_name, rating_text, signed, stretch_text,
-}
+import ./report_table { Cell, Table }
+import ./report_text { clock, line, lineup_name, signed, stretch_text }
 
 pub fn render(compared: Comparison, min_poss: Size = 0) -> Text {
   claim every stretch in compared.stretches { result.contains(stretch_text(stretch)) }
@@ -21,7 +19,7 @@ pub fn render(compared: Comparison, min_poss: Size = 0) -> Text {
   var out = "RATINGS, in points per possession\n"
   for name, team in compared.teams {
     out.add("\n" + line(report_text.team_heading(name, team.score, team.games)))
-    out.add(ratings_table(team, min_poss))
+    out.add(lineup_table(team, min_poss).text())
   }
 
   report_text.add_stretches(edit out, compared.stretches)
@@ -40,11 +38,11 @@ pub fn render(compared: Comparison, min_poss: Size = 0) -> Text {
   out
 }
 
-const rating_columns: List<Text> = [
+const headings: List<Text> = [
   "Lineup", "Old pts", "Old poss", "Old rating", "New pts", "New poss", "New rating", "Change",
 ]
 
-fn ratings_table(team: CompareRecord, min_poss: Size) -> Text {
+fn lineup_table(team: CompareRecord, min_poss: Size) -> Table {
   var lineups = Set.of(team.counted.lineups.keys() + team.estimated.lineups.keys()).keys()
   lineups.retain(
     lineup => team.counted.tally(lineup) != Tally {} or team.estimated.tally(lineup) != Tally {}
@@ -52,36 +50,30 @@ fn ratings_table(team: CompareRecord, min_poss: Size) -> Text {
   lineups.sort_by(lineup => (-team.counted.tally(lineup).possessions.units, lineup.players))
   pooled = pooling.take_pooled(edit lineups, team.counted, min_poss)
 
-  var rows: List<List<Text>> = [rating_columns]
+  var rows = Table(headings)
   for lineup in lineups {
-    name = lineup_name(lineup)
-    rows.push(ratings_row(name, team.estimated.tally(lineup), team.counted.tally(lineup)))
+    rows.add(lineup_name(lineup), cells(team.estimated.tally(lineup), team.counted.tally(lineup)))
   }
 
   if not pooled.is_empty() {
-    rows.push(unrated_row(pooling.row_name, team.estimated.sum(pooled), team.counted.sum(pooled)))
+    rows.add_unrated(pooling.row_name, cells(team.estimated.sum(pooled), team.counted.sum(pooled)))
   }
 
-  rows.push(unrated_row(lineup_name(none), team.estimated.unassigned, team.counted.unassigned))
-  unicode.format_table(rows, [:left, :right, :right, :right, :right, :right, :right, :right])
+  rows.add_unrated(lineup_name(none), cells(team.estimated.unassigned, team.counted.unassigned))
+  rows
 }
 
-fn unrated_row(name: Str, estimated: Tally, counted: Tally) -> List<Text> {
-  ratings_row(name, estimated, counted, is_rated: false)
-}
-
-fn ratings_row(name: Str, estimated: Tally, counted: Tally, is_rated: Bool = true) -> List<Text> {
-  before = if is_rated { ratings.rating(estimated) } else { none }
-  after = if is_rated { ratings.rating(counted) } else { none }
+fn cells(estimated: Tally, counted: Tally) -> List<Cell> {
+  before = ratings.rating(estimated)
+  after = ratings.rating(counted)
   [
-    name,
-    "{estimated.points}",
-    "{estimated.possessions}",
-    rating_text(before),
-    "{counted.points}",
-    counted.possessions.text().without_trailing_zeros(),
-    rating_text(after),
-    difference_text(ratings.difference(after, before)),
+    :points(estimated.points),
+    :estimated(estimated.possessions),
+    :rating(before),
+    :points(counted.points),
+    :counted(counted.possessions),
+    :rating(after),
+    :difference(ratings.difference(after, before)),
   ]
 }
 

@@ -8,7 +8,9 @@ test "Net is the difference of the ratings as they're shown" {
     defense: Tally { points: 2, possessions: 6 },
   }
 
-  expect cells("x", row).join(" ") == "x 0:00 2 3 0.667 2 6 0.333 +0.334 +0"
+  var shown = Table(headings("Lineup"))
+  shown.add("x", cells(row))
+  expect shown.rows[1].join(" ") == "x 0:00 2 3 0.667 2 6 0.333 +0.334 +0"
 }
 
 test "a heading's numbers have commas, and a table's don't" {
@@ -35,7 +37,7 @@ test "a team's or a player's name can't send commands to the terminal" {
 test "a lineup that only has time on court is pooled" {
   rows: List<Str> = ["1,9:00,A,made,a,2", "1,8:00,A,sub,f,e", "1,5:00.5,A,sub,g,f"]
   team = net_rated(log_of(starters + rows, 2)).teams["A"]
-  expect lineup_rows(team, 1)[1..].map(row => row.join(" ")) == [
+  expect lineup_table(team, 1).rows[1..].map(row => row.join(" ")) == [
     "a; b; c; d; e 4:00 2 1 2.000 0 0 - - +2",
     "others 8:00 0 0 - 0 0 - - +0",
     "unassigned 0:00 0 0 - 0 0 - - +0",

@@ -2,7 +2,6 @@
 import printf
 import ./court { Lineup }
 import ./games { GameTime, Play }
-import ./ratings { Rating }
 import ./stretches { Problem, Stretch }
 
 // Names come from the log, so they're made safe for a terminal.
@@ -14,14 +13,6 @@ pub fn lineup_name(lineup: Lineup?) -> Text {
 
 pub fn signed(number: Str) -> Text {
   if number.starts_with("-") { number } else { "+{number}" }
-}
-
-pub fn rating_text(rating: Rating?) -> Text {
-  if rating is some(known) { "{known}" } else { "-" }
-}
-
-pub fn difference_text(difference: Rating?) -> Text {
-  if difference is some(known) { signed("{known}") } else { "-" }
 }
 
 pub fn clock(time: GameTime) -> Text { time_text(time.tenths_left) }
