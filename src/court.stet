@@ -38,8 +38,8 @@ pub proof fn same_five_are_one_lineup(a: Lineup, b: Lineup) {
 pub type Floor =
   | unlisted
   | listed(players: List<Text?>)
-  | contradicted(line: Size)  // The substitution on this line doesn't fit who was on court.
-  | outsider(line: Size, player: Text)  // The play on this line is by none of the five.
+  | impossible_substitution(line: Size)  // The one on this line doesn't fit who was on court.
+  | outsider(line: Size, player: Text)   // The play on this line is by none of the five.
 
 pub fn Floor.lineup(self) -> Lineup? {
   claim (result is not none) == (self is :listed(players) and are_five_known(players))
@@ -54,7 +54,7 @@ fn Floor.after(self, play: Play) -> Floor {
   match play.action {
     :lineup(players) => :listed(players)
     :substitution(entering, leaving) if self is :listed(players) => {
-      next = substituted(players, entering, leaving) else return :contradicted(play.line)
+      next = substituted(players, entering, leaving) else return :impossible_substitution(play.line)
       :listed(next)
     }
     _ if @is_missing_player_of(play) => :outsider(play.line, play.player)
@@ -124,7 +124,7 @@ spec fn is_floor_after(before: Floor, play: Play, after: Floor) -> Bool {
 
   is_already_on = entering is not none and players.has(entering)
   if not players.has(replaced) or is_listed_twice or is_already_on {
-    return after == :contradicted(play.line)
+    return after == :impossible_substitution(play.line)
   }
 
   after is :listed(next) and any place in 0..players.size {

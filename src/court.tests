@@ -36,7 +36,7 @@ test "an impossible substitution leaves the side unknown until its next lineup r
 test "a substitution doesn't fit if its named leaver is listed more than once" {
   players = each("a;a;b;c;d", "a;b;c;a;?", "a;a;a;b;c", "a;b;c;d;e;a")
   courts = follow(plays_of(["1,9:00,A,lineup,,{players}", "1,8:00,A,sub,{each("f", "?")},a"]))
-  expect courts[3].first == :contradicted(5)
+  expect courts[3].first == :impossible_substitution(5)
 }
 
 test "a substitution still fits if it's another name, or ?, that's repeated" {

@@ -99,9 +99,9 @@ spec fn is_counted_once(plays: [Play], passage: Passage, credits: [Credit]) -> B
   }
 
   lineups = credits.map(given => given.lineup)
-  any charged in passage.positions {
-    carries_count(plays, lineups, passage, charged) and every at in passage.positions {
-      credits[at].tally.possessions == if at == charged { 1 } else { 0 }
+  any carrier in passage.positions {
+    carries_count(plays, lineups, passage, carrier) and every at in passage.positions {
+      credits[at].tally.possessions == if at == carrier { 1 } else { 0 }
     }
   }
 }
@@ -131,8 +131,8 @@ spec fn carries_count(plays: [Play], lineups: [Lineup?], passage: Passage, at: S
   }
 }
 
-// No lineup is charged for a miss, or for its offensive rebound, if the team gets to try again.
-spec fn charges_no_second_chance(plays: [Play], credits: [Credit]) -> Bool {
+// No possession is counted at a miss, or at its offensive rebound, if the team gets to try again.
+spec fn counts_no_second_chance(plays: [Play], credits: [Credit]) -> Bool {
   credits.size == plays.size and every next in 0..plays.size {
     every miss in 0..next {
       if possessions.is_second_chance(plays, miss, next) {
@@ -152,14 +152,14 @@ pub fn count(plays: [Play]) -> Count {
   claim possessions.is_partition(result.passages, plays.size)
   claim every passage in result.passages { possessions.has_fitting_plays(plays, passage) }
   claim every passage in result.passages { is_counted_once(plays, passage, result.credits) }
-  claim charges_no_second_chance(plays, result.credits)
+  claim counts_no_second_chance(plays, result.credits)
 
   // No lineup is rated on what someone else did.
   claim every at, play in plays {
     if result.credits[at].lineup is some(five) { could_have_made(five, play) }
   }
 
-  // Nobody is charged for getting the ball when there's no time left to use it.
+  // Getting the ball is no possession when there's no time left to use it.
   claim every at, play in plays {
     if rebounds.is_rebound_at_buzzer(play) { result.credits[at].tally.possessions == 0 }
   }
@@ -171,7 +171,7 @@ pub fn count(plays: [Play]) -> Count {
     if earned_at[at] is some(moment) { courts[moment].rated_lineup(plays[at].side) } else { none }
   })
 
-  charged = charged_plays(plays, lineups, passages)
+  carriers = carrying_plays(plays, lineups, passages)
 
   var credits = List<Credit>()
   for at, play in plays {
@@ -180,52 +180,52 @@ pub fn count(plays: [Play]) -> Count {
     invariant are_decided_at(credits, courts, earned_at)
     invariant every done in 0..at { credits[done].lineup == lineups[done] }
     invariant every done in 0..at {
-      credits[done].tally.possessions == if charged.has(done) { 1 } else { 0 }
+      credits[done].tally.possessions == if carriers.has(done) { 1 } else { 0 }
     }
 
-    tally = Tally { points: play.points(), possessions: if charged.has(at) { 1 } else { 0 } }
+    tally = Tally { points: play.points(), possessions: if carriers.has(at) { 1 } else { 0 } }
     credits.push(Credit { side: play.side, lineup: lineups[at], tally })
   }
 
   prove credits.map(given => given.lineup) == lineups
   prove every passage in passages { is_counted_once(plays, passage, credits) } by {
-    one_charge_is_one_count(plays, lineups, passage, credits, charged_play(plays, lineups, passage))
+    one_play_carries_count(plays, lineups, passage, credits, carrying_play(plays, lineups, passage))
   }
 
   proof second_chances_are_free(plays, passages, credits)
   Count { courts, earned_at, passages, credits }
 }
 
-fn charged_plays(plays: [Play], lineups: [Lineup?], passages: [Passage]) -> Set<Size> {
+fn carrying_plays(plays: [Play], lineups: [Lineup?], passages: [Passage]) -> Set<Size> {
   proved require lineups.size == plays.size
   proved require possessions.is_partition(passages, plays.size)
   claim every passage in passages {
-    charged_play(plays, lineups, passage) returns _ and every at in passage.positions {
-      result.has(at) == (charged_play(plays, lineups, passage) == at)
+    carrying_play(plays, lineups, passage) returns _ and every at in passage.positions {
+      result.has(at) == (carrying_play(plays, lineups, passage) == at)
     }
   }
 
-  var charged = Set<Size>()
+  var carriers = Set<Size>()
   for index, passage in passages {
     invariant every later in index..passages.size {
-      every at in passages[later].positions { not charged.has(at) }
+      every at in passages[later].positions { not carriers.has(at) }
     }
 
     invariant every done in 0..index {
-      charged_play(plays, lineups, passages[done]) returns _
+      carrying_play(plays, lineups, passages[done]) returns _
         and every at in passages[done].positions {
-          charged.has(at) == (charged_play(plays, lineups, passages[done]) == at)
+          carriers.has(at) == (carrying_play(plays, lineups, passages[done]) == at)
         }
     }
 
-    if charged_play(plays, lineups, passage) is some(at) { charged.add(at) }
+    if carrying_play(plays, lineups, passage) is some(at) { carriers.add(at) }
   }
 
-  charged
+  carriers
 }
 
 // Returns the play that carries a possession's count, which is normally its last.
-fn charged_play(plays: [Play], lineups: [Lineup?], passage: Passage) -> Size? {
+fn carrying_play(plays: [Play], lineups: [Lineup?], passage: Passage) -> Size? {
   proved require lineups.size == plays.size
   proved require possessions.is_ascending_below(passage.positions, plays.size)
   claim (result is not none) == passage.is_possession

@@ -8,9 +8,9 @@ import ./minutes
 // The positions from `start` up to `end`, where both sides are known again or the game is over.
 data Span { start: Size, end: Size } where start < end
 
-// A court doesn't matter if it only stands between two changes of players, with the clock stopped,
-// as it is in the break between periods.
-fn is_played_on(plays: [Play], at: Size) -> Bool {
+// True if it matters who is on court after this row, because the row is a play by them, or the
+// clock runs before the next row, or the game ends. The clock is stopped between periods.
+fn court_matters(plays: [Play], at: Size) -> Bool {
   if not plays[at].changes_players() { return true }
   at + 1 == plays.size or minutes.tenths_after(plays, at) > 0
 }
@@ -58,7 +58,7 @@ fn spans(plays: [Play], courts: [Court]) -> List<Span> {
     if on_court.is_five_a_side() {
       if start is some(open) { found.push(Span { start: open, end: at }) }
       start = none
-    } else if start is none and is_played_on(plays, at) {
+    } else if start is none and court_matters(plays, at) {
       start = at
     }
   }
@@ -85,7 +85,7 @@ fn problem_with(floor: Floor) -> Problem? {
     :listed(players) if players.size != 5 => :wrong_count(players.size)
     :listed(players) if players.any(player => player is none) => :unknown_player
     :listed(_) => :repeated_player
-    :contradicted(line) => :impossible_substitution(line)
+    :impossible_substitution(line) => :impossible_substitution(line)
     :outsider(line, player) => :outsider(line, player)
   }
 }
@@ -166,7 +166,7 @@ fn problems_in(span: Span, plays: [Play], courts: [Court], side: Side) -> List<P
   var problems = Set<Problem>()
   for at in span.start..span.end {
     problem = problem_with(courts[at].floor(side)) else continue
-    if is_played_on(plays, at) { problems.add(problem) }
+    if court_matters(plays, at) { problems.add(problem) }
   }
 
   problems.keys()

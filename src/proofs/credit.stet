@@ -1,7 +1,7 @@
 // Why each possession is counted once, and never before a second chance.
 part of credit
 
-proof fn one_charge_is_one_count(
+proof fn one_play_carries_count(
   plays: [Play],
   lineups: [Lineup?],
   passage: Passage,
@@ -26,9 +26,9 @@ proof fn second_chances_are_free(plays: [Play], passages: [Passage], credits: [C
   require credits.size == plays.size, possessions.is_partition(passages, plays.size)
   require possessions.joins_second_chances(plays, passages)
   require every passage in passages { is_counted_once(plays, passage, credits) }
-  claim charges_no_second_chance(plays, credits)
+  claim counts_no_second_chance(plays, credits)
 
-  // A play that's charged is a basket or the last of its possession.
+  // A possession is counted at a basket or at its last play.
   prove every passage in passages {
     every at in passage.positions {
       is_basket = plays[at].action is :shot(shot) and shot.is_made
