@@ -1,14 +1,6 @@
-import ./helpers { initials, plays_of }
+import ./helpers { credits_text, plays_of }
 
-// Lists the lineup, points and possessions of each play that adds anything.
-fn credited(rows: [Str]) -> Text {
-  count(plays_of(rows)).credits
-    .filter(given => given.tally != Tally {})
-    .map(
-      given => "{initials(given.lineup)} {given.tally.points}/{given.tally.possessions.to_int(:down)}"
-    )
-    .join(", ")
-}
+fn credited(rows: [Str]) -> Text { credits_text(count(plays_of(rows)).credits) }
 
 test "free throws and their possession go to the lineup at the foul" {
   expect credited([

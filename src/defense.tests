@@ -1,15 +1,6 @@
-import ./credit { Tally }
-import ./helpers { initials, plays_of }
+import ./helpers { credits_text, plays_of }
 
-// Lists the lineup, points and possessions of each play that charges anything.
-fn charged(rows: [Str]) -> Text {
-  charges(credit.count(plays_of(rows)))
-    .filter(charge => charge.tally != Tally {})
-    .map(
-      charge => "{initials(charge.lineup)} {charge.tally.points}/{charge.tally.possessions.to_int(:down)}"
-    )
-    .join(", ")
-}
+fn charged(rows: [Str]) -> Text { credits_text(charges(credit.count(plays_of(rows)))) }
 
 test "each side's baskets are charged to the other's five" {
   expect charged(["1,9:00,A,made,a,2", "1,8:40,B,made,v,3"]) == "vwxyz 2/1, abcde 3/1"

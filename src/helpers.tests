@@ -1,6 +1,7 @@
 // Ways for tests to write games between the teams A and B.
 import ./comparison { Comparison }
 import ./court { Lineup }
+import ./credit { Credit, Tally }
 import ./games { Play }
 import ./net_ratings { NetRatings }
 import ./old_module { GameLog }
@@ -24,6 +25,16 @@ pub fn net_rated(log: Str) -> NetRatings { net_ratings.of_log(GameLog.parse(log)
 
 pub fn initials(lineup: Lineup?) -> Text {
   if lineup is some(five) { five.players.join("") } else { "none" }
+}
+
+// Lists the lineup, points and possessions of each credit that adds anything.
+pub fn credits_text(credits: [Credit]) -> Text {
+  shown = credits.filter(given => given.tally != Tally {}).map(given => {
+    possessions = given.tally.possessions.to_int(:down)
+    "{initials(given.lineup)} {given.tally.points}/{possessions}"
+  })
+
+  shown.join(", ")
 }
 
 pub fn is_left_out(play: Play, stretches: [Stretch]) -> Bool {
