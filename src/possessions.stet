@@ -15,6 +15,13 @@ pub fn divide(plays: [Play]) -> List<Passage> {
   claim every passage in result { has_fitting_plays(plays, passage) }
   claim joins_second_chances(plays, result)
 
+  // A rebound is in a possession just if it counts.
+  claim every passage in result {
+    every at in passage.positions {
+      if plays[at].action is :rebound { passage.is_possession == rebounds.find_counted(plays)[at] }
+    }
+  }
+
   // No possession goes on past a play that must have ended it.
   claim every passage in result {
     every from in passage.positions {
@@ -72,6 +79,7 @@ fn grouped(began: [Size?]) -> List<Passage> {
 // For each play, returns the position at which its possession began, or none if it's outside any.
 fn starts(plays: [Play]) -> List<Size?> {
   claim result.size == plays.size
+  claim has_ball_plays(plays, result, rebounds.find_counted(plays))
   claim have_fitting_plays(plays, result)
   claim keep_second_chances(plays, result)
   claim end_when_they_must(plays, result)
