@@ -20,12 +20,12 @@
 - Names are compared exactly, apart from the spaces around them. One name on two teams is two players.
 
 ### Possessions and free throws
-- A rebound counts only if it follows a missed shot or a personal foul's missed last free throw. Even then it's ignored, whether it's a player's or the team's, if the ball is dead:
+- A rebound, a player's or the team's, counts if the period's latest attempt is a missed shot or a personal foul's missed last free throw, and no rebound of it has counted yet. Any other is ignored, and so is one of a dead ball, which is any of these:
   - It's the shooting team's rebound of a missed technical, even if players change or foul in between.
   - It's at 0:00, and its team doesn't make the period's next attempt.
   - It's a defensive rebound, its team has already committed a personal or flagrant foul at that stoppage, and the next attempt is the other team's free throw there. One that's logged before the foul counts.
   - It's a defensive rebound between the other team's two trips to the line at one stoppage.
-- A team keeps its possession if it misses and then plays again with no rebound that counts, or if it has a second trip to the line at the same stoppage, even after a made last free throw.
+- A team keeps its possession if it misses and then plays again with no rebound logged, or if it has a second trip to the line at the same stoppage, even after a made last free throw.
 - A possession goes to the lineup that's credited with its last play, or is unassigned if that play is. The exception is a basket that counts for a lineup, when the rest of its possession is only unassigned free throws at that stoppage, made or missed: the possession then goes with the basket, at both ends. Points stay where they were earned, so a lineup can have points from a possession that it doesn't get, and the reverse. So if someone who isn't on court scores, the basket is unassigned, but the bonus and the possession go to the five at the foul if that's logged before the basket.
 - If a stoppage has several fouls of one kind, its trips to the line take them in order. With more fouls than trips, they take the latest personal fouls, or the earliest technical or flagrant ones. A trip with none left shares the foul of the trip before it.
 

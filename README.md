@@ -1,56 +1,67 @@
 # Lineup credit at free throws
 
-Rates each group of five basketball players by points per possession. It counts actual possessions, and credits free throws to the lineup that was on court at the foul. The report has the new ratings beside the older box score estimate, the stretches that were left out, and the plays responsible for each difference. A second report, `net`, has each lineup's or player's defense, net rating and minutes.
+This command tells a basketball analyst how well each *lineup*, or group of five players, has played. It reads a *log*, which is a CSV file with a row for each play. It rates each lineup by its points per *possession*, which is one team's turn with the ball.
 
-The analysts' older Python module, [legacy/box_score.py](legacy/box_score.py), still reads the log and makes the old estimate. The command calls it in a sandbox.
+The analysts' older Python module, [legacy/box_score.py](legacy/box_score.py), estimates possessions by a formula, and credits each play to whoever is on court. This command counts the actual possessions, and credits free throws to the lineup that was on court at the foul. It prints the new ratings beside the old ones, and lists the plays responsible for each difference. The older module still reads the log and makes the old estimate, in a sandbox.
 
-## Running it
-Build it with `stet build`, which needs Python 3.11 or later and a C compiler. Keep tmp/main.foreign beside tmp/main.
+## An example
+Build the command with `stet build`, which needs Python 3.11 or later and a C compiler. That writes tmp/main, and tmp/main.foreign, which has to stay beside it.
 
-    tmp/main compare games/scrimmage.csv                      # a short invented game
-    tmp/main invent --games 5 --seed 7 | tmp/main compare -   # full invented games
-    tmp/main net games/two_games.csv                          # offense, defense and minutes
-    tmp/main net games/two_games.csv --players                # the same by player, with on-off
-    tmp/main compare games/bench.csv --min-poss 2             # pool the lineups that hardly played
-    python3 legacy/box_score.py games/scrimmage.csv           # the old module by itself
+In this log, [games/example.csv](games/example.csv), Fay replaces Eve between two free throws:
 
-The first prints [games/scrimmage.compare.txt](games/scrimmage.compare.txt), where a change looks like this:
+```
+game,period,clock,team,event,player,detail
+demo,1,1:00,Herons,lineup,,Ada;Bea;Cam;Dee;Eve
+demo,1,1:00,Otters,lineup,,Max;Ned;Oli;Pat;Quin
+demo,1,0:45,Otters,foul,Ned,personal
+demo,1,0:45,Herons,ft_made,Bea,1/2
+demo,1,0:45,Herons,sub,Fay,Eve
+demo,1,0:45,Herons,ft_made,Bea,2/2
+demo,1,0:25,Otters,made,Max,3
+demo,1,0:05,Herons,made,Fay,3
+demo,,,Herons,final,,5
+demo,,,Otters,final,,3
+```
 
-    scrimmage, period 1, Herons
-      2:05 personal foul by Ned (line 8)
-      2:05 Bea makes free throw 1/2 (line 9)
-      2:05 Fay replaces Eve (line 10)
-      2:05 Bea makes free throw 2/2 (line 11)
-      Why: Free throws go to the lineup at the foul, not to the one that came on.
-      Why: The formula took each free throw for 0.44 of a possession.
-      +1 pts +0.56 poss  Ada; Bea; Cam; Dee; Eve
-      -1 pts -0.44 poss  Ada; Bea; Cam; Dee; Fay
+Run `tmp/main compare games/example.csv`, and it prints this:
 
-`net` uses only the new counts. It prints a table like this for each team, and then the stretches:
+```
+RATINGS, in points per possession
 
-    Herons: 8 points in 2 games, 7 allowed
-    Lineup                    Min  Pts  Poss  Offense  Opp pts  Opp poss  Defense     Net  +/-
-    Ada; Bea; Cam; Dee; Eve  1:30    5     3    1.667        5         3    1.667  +0.000   +0
-    Ada; Bea; Cam; Dee; Fay  1:30    3     1    3.000        2         2    1.000  +2.000   +1
-    unassigned               0:00    0     0        -        0         0        -       -   +0
+Herons: 5 points in 1 game
+Lineup                   Old pts  Old poss  Old rating  New pts  New poss  New rating  Change
+Ada; Bea; Cam; Dee; Eve        1      0.44       2.273        2         1       2.000  -0.273
+Ada; Bea; Cam; Dee; Fay        4      1.44       2.778        3         1       3.000  +0.222
+unassigned                     0      0.00           -        0         0           -       -
 
-Each exits with 1 for a mistake in the log, such as plays that don't add up to the final score, and with 2 for a wrong command line or a failure to read or write. A closed pipe ends it quietly. A season of 1,230 games takes about ten seconds.
+Otters: 3 points in 1 game
+Lineup                    Old pts  Old poss  Old rating  New pts  New poss  New rating  Change
+Max; Ned; Oli; Pat; Quin        3      1.00       3.000        3         1       3.000  +0.000
+unassigned                      0      0.00           -        0         0           -       -
 
-## Pooling the lineups that hardly played
-With `--min-poss N`, `compare` and `net` pool each lineup that has fewer than N possessions of its own over the whole log. That's New poss in `compare`, and Poss in `net`. A team's pooled lineups give way to one row, `others`, which has their sums and no ratings:
+STRETCHES LEFT OUT OF THE NEW RATINGS: 0
 
-    Herons: 9 points in 1 game, 5 allowed
-    Lineup                    Min  Pts  Poss  Offense  Opp pts  Opp poss  Defense     Net  +/-
-    Ada; Bea; Cam; Dee; Eve  1:10    4     2    2.000        3         2    1.500  +0.500   +1
-    others                   2:50    5     2        -        2         2        -       -   +3
-    unassigned               0:00    0     0        -        0         0        -       -   +0
+PLAYS RESPONSIBLE FOR THE CHANGES, new minus old: 1
 
-- A table that loses no row has no `others`. The other rows, the teams' headings and the stretches are as they are without the option.
-- `compare` leaves out each change that touches only pooled lineups, and its heading counts the rest. A change that also touches a lineup with a row, or `unassigned`, is printed whole, since it explains that row.
-- N is a whole number, 0 or more, and 0 pools nothing. Any other N is a wrong command line, and so is giving the option with `--players`.
+demo, period 1, Herons
+  0:45 personal foul by Ned (line 4)
+  0:45 Bea makes free throw 1/2 (line 5)
+  0:45 Fay replaces Eve (line 6)
+  0:45 Bea makes free throw 2/2 (line 7)
+  Why: Free throws go to the lineup at the foul, not to the one that came on.
+  Why: The formula took each free throw for 0.44 of a possession.
+  +1 pts +0.56 poss  Ada; Bea; Cam; Dee; Eve
+  -1 pts -0.44 poss  Ada; Bea; Cam; Dee; Fay
+```
+
+The old module gave the second free throw to Fay's lineup. The new count gives both free throws, and their possession, to Eve's lineup, which was on court at the foul.
+
+Sometimes a log doesn't show exactly five known players on each side. Such a part of a game is a *stretch*, and the report lists it. Its points and possessions are *unassigned*, which means that they count for the team but for none of its lineups. A free throw is unassigned too if its foul isn't in the log.
+
+The command exits with 1 for a mistake in the log, such as plays that don't add up to the final score, and with 2 for a wrong command line or a failure to read or write. A closed pipe ends it quietly. A season of 1,230 games takes about ten seconds.
 
 ## The log
-A log is a UTF-8 CSV file with the header `game,period,clock,team,event,player,detail`. It can hold many games, each with its rows together and in order. The clock counts down, as in `11:42` or `0:03.5`. Give a foul, its free throws and any basket that they're a bonus for exactly the same period and clock.
+A log is a UTF-8 CSV file with the header that the example has. It can hold many games, each with its rows together and in order. The clock counts down, as in `11:42` or `0:03.5`. Give a foul, its free throws and any basket that they're a bonus for exactly the same period and clock.
 
 Open each period with a `lineup` row for each team, at the period's full time, such as `12:00`. The log doesn't give a period's length, so the time before its first row is in nobody's minutes.
 
@@ -66,56 +77,102 @@ Open each period with a `lineup` row for each team, at the period's full time, s
 
 Log a one-and-one's first shot as `1/1` if it's missed, and as `1/2` if it's made. Log as `flagrant` any foul, other than a technical, whose shooters keep the ball, and mark its free throws `flagrant` too.
 
+## Other things that it does
+
+### Defense and minutes
+`net` uses only the new counts, and rates each lineup at both ends of the court. `tmp/main net games/example.csv` prints a table like this for each team, and then the stretches:
+
+```
+Herons: 5 points in 1 game, 3 allowed
+Lineup                    Min  Pts  Poss  Offense  Opp pts  Opp poss  Defense     Net  +/-
+Ada; Bea; Cam; Dee; Fay  0:45    3     1    3.000        3         1    3.000  +0.000   +0
+Ada; Bea; Cam; Dee; Eve  0:15    2     1    2.000        0         0        -       -   +2
+unassigned               0:00    0     0        -        0         0        -       -   +0
+```
+
+Offense is Pts over Poss, and Defense is the opponents' points over their possessions. Net is Offense minus Defense, and `+/-` is Pts minus Opp pts.
+
+With `--players`, it lists players in place of lineups. A player's numbers are the sums for her team's lineups that include her. `Net without` is the Net of its other lineups, over all its games, and On-off is her Net minus that. Unassigned play counts neither with her nor without her.
+
+### Pooling the lineups that hardly played
+With `--min-poss N`, `compare` and `net` pool each lineup that has fewer than N possessions of its own over the whole log. That's New poss in `compare`, and Poss in `net`. A team's pooled lineups give way to one row, `others`, which has their sums and no ratings. `tmp/main net games/bench.csv --min-poss 2` prints this for one team:
+
+```
+Herons: 9 points in 1 game, 5 allowed
+Lineup                    Min  Pts  Poss  Offense  Opp pts  Opp poss  Defense     Net  +/-
+Ada; Bea; Cam; Dee; Eve  1:10    4     2    2.000        3         2    1.500  +0.500   +1
+others                   2:50    5     2        -        2         2        -       -   +3
+unassigned               0:00    0     0        -        0         0        -       -   +0
+```
+
+- A table that loses no row has no `others`. The other rows, the teams' headings and the stretches are as they are without the option.
+- `compare` leaves out each change that touches only pooled lineups, and its heading counts the rest. A change that also touches a lineup with a row, or `unassigned`, is printed whole, since it explains that row.
+- N is a whole number, 0 or more, and 0 pools nothing. Any other N is a wrong command line, and so is giving the option with `--players`.
+
+### Invented games
+`invent` prints a log of full games, and the same seed always gives the same games. A `-` in place of a log's name reads standard input, so you can run `tmp/main invent --games 5 --seed 7 | tmp/main compare -`.
+
+To run the old module by itself, use `python3 legacy/box_score.py games/example.csv`.
+
 ## How it counts
+An *attempt* is a shot, a turnover, or a free throw that isn't a technical's. A *stoppage* is the rows that share a period and clock. *Five a side* means that both teams have exactly five known players on court.
+
 - **The old estimate** is shots − players' offensive rebounds + turnovers + 0.44 × free throws, credited to whoever is on court.
 - **A possession ends** with a basket, a made last free throw, a turnover, a defensive rebound or the period. It goes on through an offensive rebound, a basket's bonus free throw, and a flagrant foul's free throws. Once it has had a flagrant foul's free throw, a made last free throw at the same stoppage doesn't end it. A technical free throw is outside any possession.
 - **A free throw's foul** is an earlier one of its kind, by the other team, with the same period and clock. If there's none, the free throw is unassigned.
 - **While either side lacks exactly five known players,** both teams' points and possessions are unassigned.
 - **A play by someone who isn't on court** makes a side of five known players unknown, from that row until the side's next `lineup` row. Shots, free throws, rebounds, turnovers and fouls are checked, in the order of the rows, even at one clock. A technical foul isn't checked, and nor is a player who is empty or `?`. A free throw still goes by its foul, whoever shoots it.
-- **Defense.** Each point or possession that's credited to a lineup is charged to the five opponents on court at the moment that decided the credit, which for any free throw is its foul. What's unassigned for one team's offense is unassigned for the other's defense. Offense is Pts over Poss, Defense is Opp pts over Opp poss, and `+/-` is Pts minus Opp pts.
+- **Defense.** Each point or possession that's credited to a lineup is *charged* to the five opponents on court at the moment that decided the credit, which for any free throw is its foul. What's unassigned for one team's offense is unassigned for the other's defense.
 - **Minutes.** A period runs from its first row's clock to 0:00. The time from a row to the period's next row, or else to 0:00, goes to the two lineups on court after that row, or is unassigned for both if either side then lacks five known players.
-- **A player's numbers** are the sums for her team's listed lineups that include her. `Net without` is the Net of its other listed lineups, over all its games. Unassigned play counts neither with her nor without her.
+
+[NOTES.md](NOTES.md) has the finer rules, such as which rebounds are ignored.
 
 ## Limits
 - After a substitution that the scorer missed, the plays before the row that reveals it keep their credit, since the log can't say when the player came on. So they, and their time, can count for the wrong five.
-- One misspelled name leaves out the play, for both teams, until that side's next `lineup` row.
+- A misspelled name in a play begins a stretch, for both teams, which lasts until that side's next `lineup` row.
+- A misspelled name that comes on in a `sub` row is rated as a new player, until a row names the real one.
 - The ratings in `compare` are for offense alone: points scored per possession of the lineup's own.
 - Running out the clock is a possession only if the log shows the team with the ball, as a rebound with time left does. An inbound pass has no row.
 - With a `?` on court, a leaver who is `?` or isn't among the others is taken for that player. So a misspelled or unseen leaver can get the wrong five rated.
 - Clocks must match exactly. A bonus whose foul is logged a second after its basket is an extra possession. A free throw that's logged a second after its foul is unassigned, and so is a technical that's shot in the next period.
+- A basket can still keep its points and lose its possession, as when its unassigned bonus is missed and rebounded by its own team in a stretch.
+- When a fouled miss's defensive rebound is ignored, the change's reason says that no player has the rebound, even if the log names a defender.
 - The log doesn't say which foul awarded nothing, so a double technical can take a later technical's free throw. That only matters if the court changes between those fouls.
 
-## What's proved, and what's tested
-The proofs are about what the command works out from a game, once the game has been read. They go by the log, so the limits above still apply. Reading the log and printing the reports are mostly just tested, as the end of this section says.
+## What's proved, and what's only tested
+The compiler proves the statements below for every game. They're about what the command works out from a game once it has been read, and not about reading the log or printing the numbers. They take the log at its word, so the limits above still apply.
 
-Three words are used below. An *attempt* is a shot, a turnover, or a free throw that isn't a technical's. A *stoppage* is the rows that share a period and clock. *Five a side* means that both teams have exactly five known players on court.
+### Proved of who gets the credit
+- A team's new points, over its lineups and `unassigned`, add up to its final scores. Once a game is read, it's refused only if its plays miss a final score, and then always.
+- A side has the players of its last `lineup` row, as changed by its substitutions. It becomes unknown just when a substitution doesn't fit, or a checked play names someone outside its five.
+- The same five players are one lineup, in any order.
+- A free throw goes to its team's five at a foul that could have awarded it, and any other play to the five at that play. It's unassigned if there weren't five a side then, or if the foul is missing.
+- A named player's shot from the field, rebound or turnover never goes to a lineup that she isn't in, though its possession can. Once she's substituted, she's off court until a row brings her back.
+- Every play that's made, and all time that runs, without five a side is in a listed stretch. No row with five a side is in one.
+- No play in a stretch counts for a lineup, apart from a free throw whose foul is outside it.
 
-Proved of who gets the credit:
-- **Points.** The new points of a team's lineups, plus its unassigned points, equal the sum of its final scores. Once a game is read, it's refused if its plays don't add up to a final score, and for no other reason. What each play is worth is only tested.
-- **Who is on court.** A side has the players of its last `lineup` row, as changed by its substitutions since. It becomes unknown after a substitution that doesn't fit, or when it has five known players and a checked play names someone else. Nothing else changes it. A substitution's named leaver isn't on court again until a `lineup` or `sub` row brings her back. Any five different, known players are one lineup, in whatever order they're listed, and no other group is a lineup.
-- **Who gets a play.** A free throw goes to its team's five at the time of the foul, and any other play to its team's five at that play. It's unassigned if there weren't five a side then, or if the free throw's foul is missing. If several fouls could have awarded it, it goes by one of them, but which one is only tested.
-- **Nobody else's play.** In the new ratings, a field goal attempt, a rebound or a turnover that names its player never goes to a lineup that she isn't in. The possession that it's part of can still go to another lineup.
-- **Stretches.** Every play that's made without five a side is in a reported stretch, and so is every row after which the clock runs without them, which it doesn't in the break between periods. Each stretch begins at such a play or row, or at the game's last row. No row with five a side is in one. No play in a stretch counts for a lineup, apart from a free throw whose foul is outside it.
+### Proved of possessions
+- Every attempt is in exactly one possession, which has only one team's plays, from one period. A technical free throw is in none, and a rebound is in one just if it counts, by the rule in NOTES.md.
+- A possession never goes on past a turnover or the other team's attempt.
+- It goes on past a basket only if a free throw follows at that stoppage. The same goes for a personal foul's made last free throw, unless the possession has had a flagrant foul's free throw there.
+- A miss and the team's next attempt in that period are one possession, unless the other team has a rebound or an attempt in between. No possession is counted for that miss.
+- If the period's next attempt is the same team's, the possession goes on past a rebound that counts, a free throw such as `1/2`, or a flagrant foul's free throw. It also goes on from a basket or a free throw to more free throws at that stoppage.
+- Each possession is counted once, and nothing else is counted. It goes with its last play, or with a lineup's basket if only unassigned free throws at that stoppage follow.
 
-Proved of possessions:
-- **Where one ends.** Every attempt is in exactly one possession, which has only one team's attempts and rebounds, from one period. It never goes on past a turnover or the other team's attempt. It goes on past a basket or a made last free throw only if a free throw follows at that stoppage, or if that score is a free throw and the possession has had a flagrant foul's free throw there. That a defensive rebound ends it is only tested, and so is telling a real rebound from one of a dead ball, apart from the case below.
-- **Offensive rebounds.** A miss and the team's next attempt in that period are one possession, unless the other team has a rebound or an attempt in between. A rebound doesn't part them if it comes after its team's personal or flagrant foul, and that next attempt is a free throw at the same stoppage. No possession is counted for that miss, or for any rebound before the attempt.
-- **Keeping the ball.** If the period's next attempt is the same team's, its possession goes on past a rebound that's counted, a flagrant foul's free throw, or a personal foul's free throw with another to come, such as `1/2`. It also goes on from a basket or such a foul's free throws to more free throws at that stoppage. Once it has had a flagrant foul's free throw, it goes on past any that's made at that stoppage.
-- **Counting them.** Each possession is counted once, and nothing else is counted. If a basket counts for a lineup, and only unassigned free throws at that stoppage follow it in its possession, the possession goes with the basket. Any other goes to whoever gets its last play. None is counted at a rebound at 0:00.
+### Proved of the numbers
+- A lineup's totals grow by just what each game credits to it, in the old way and in the new. Pts and Poss in `net` are New pts and New poss in `compare`.
+- A rating is points over possessions to the nearest thousandth, with halves going to even. Net and On-off are differences of rounded ratings.
+- A game's changes add up to each lineup's whole difference between old and new, in points and in possessions.
+- A play is charged to the five opponents at the moment that decided its credit, and is unassigned for both teams or for neither. A team's Opp pts and Opp poss add up to what its opponents had against it.
+- Each team gets every tenth of a second from a period's first row to 0:00 exactly once, for the lineup on court or else as unassigned.
+- A player's time, points and possessions are the sums over the lineups that she's in, and those without her are the sums over the rest.
+- Given a table's lineups and their possessions, pooling takes just those with fewer than N, and the rest keep their order.
+- Every stretch gets an entry in the report, and so does every change that touches `unassigned` or a lineup that isn't pooled. That relies on each change's team having a table, which is checked as the report is written.
 
-Proved of the numbers:
-- **Totals.** A lineup's new points and possessions grow by just what each game credits to it. Its old ones grow by just what the old module gave for its plays. A rating is points over possessions to the nearest thousandth, with halves going to even.
-- **Changes.** For each lineup, the gains and losses in a game's changes add up to its whole difference between old and new, in points and in possessions. Only that sum is proved. Each single change's numbers, plays and reasons are tested.
-- **Defense.** A play's points and possessions are charged to the five opponents at the moment that decided its credit. They're unassigned for both teams or for neither. Five players are charged with a free throw only if a foul that could have awarded it is by one of them, is a technical or names nobody.
-- **Net totals.** Pts and Poss in `net` are the same as New pts and New poss in `compare`, and a lineup's defense is just what it's charged with. A team's Opp pts, with the unassigned ones, equal the sum of its opponents' final scores. Its Opp poss add up to their possessions against it.
-- **Time.** Each team gets every tenth of a second from a period's first row to 0:00 exactly once. It goes to the lineup on court if there are five a side, and is otherwise unassigned.
-- **Players.** `net` finds each lineup that has any time, points or possessions, and each player in those lineups, once. A player's time, points and possessions are the sums over the lineups that she's in, and the numbers without her are the sums over the rest. Net and On-off are differences of rounded ratings, and are missing just when one of those is.
-- **Pooling.** A table's lineups with fewer than N possessions are pooled, and no others, so none are if N is 0. The rest keep their order, and none is lost or repeated. Every change that touches a lineup that isn't pooled, or `unassigned`, is printed, so those rows are still fully explained.
+### Only tested
+- **Reading** is only tested. That's all of the Python, fetching each game from it, and the command line. Python's answers are checked against their types on every call. The proofs rely on the reader to give each game two teams with different names, rising line numbers and rows in order of time.
+- **Three parts of the count** are only tested: what each play is worth, which of several possible fouls a free throw goes by, and that a defensive rebound ends the other team's possession.
+- **The printed tables** are only tested. No proof says that a number reaches the right cell, which lineups get a row, or how rows are sorted. The same goes for the column that pooling goes by, and for the sums in `others`.
+- **The entries for stretches and changes** are only tested for what they say, including each one's numbers, plays and reasons, and for their count and order. So is leaving out a change that touches only pooled lineups.
 
-Only tested:
-- **Reading.** That's all of the Python, fetching each game and its old estimates from it, and reading the command line. Python's answers are checked against their types on every call. The proofs rely on the reader to give each game two teams with different names, rising line numbers and rows in order of time.
-- **The printed tables.** No proof says that a worked-out number reaches the right cell or heading, which lineups get a row in `compare`, or how rows are sorted. So it's only tested that the old ratings match the old module run by itself, and that `net` leaves out a lineup that has nothing.
-- **The printed stretches and changes.** It's proved that each one gets its entry in the report, apart from the changes that pooling leaves out. What an entry says is only tested, including its numbers. So are the entries' count and order.
-- **The printed result of pooling.** It's only tested that pooling goes by the right column, that `others` has the pooled rows' sums, that the other rows keep their numbers, and that a change with only pooled lineups is missing from the report. The proof about pooled changes relies on each change's team having a table, which is checked as the report is written.
-
-The new counts are tested against invented games too, whose inventor knows what each lineup really scored and allowed, and how long it played. The tests have it add what the `invent` command leaves out: flagrant fouls, two trips at one stoppage, three-shot trips, technicals at a loose ball, dead-ball rebounds, misses on which the shooter was fouled, and fouls and rebounds that the scorer missed. Another test drops substitutions from those games, and expects every checked play by an unlisted player to be in a stretch. A script pools the full reports of invented games by hand, and expects `--min-poss` to print the same.
+The tests compare whole reports with the saved ones in games/. They also compare the counts with invented games, whose inventor knows what each lineup really did, and adds rare plays and a scorer's slips for them. Scripts run a season through the built command, check its old ratings against the old module run by itself, and pool full reports by hand to check `--min-poss`.

@@ -35,6 +35,12 @@ test "each sample log has a saved report" {
   expect sample_names(".txt").any(report => report.starts_with(log))
 }
 
+const readme: [u8] = embed "../README.md"
+
+test "the example in README.md is a saved log and its report" {
+  expect readme.contains("```\n{sample(each("example.csv", "example.compare.txt"))}```")
+}
+
 test "a log is read from a file or from standard input" with scenarios {
   with_tool(() => {
     from_file = run_command("compare scrimmage.csv")
